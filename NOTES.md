@@ -1,0 +1,23 @@
+# Notes
+
+## Open questions
+- **Is a free that overlaps a held granule a double free?** Today a granule is known by its address
+  alone. A second free of that address is rejected whatever its size and tag, and any other address
+  is accepted, even one inside a held granule. The allocator has to check that a pointer is the start
+  of a granule, and strip any tag bits from it.
+- **What should a tick reading that goes backwards do?** The spec says that it never happens. Today it
+  stops the call, which aborts the process, since no age could be trusted after it. A counter that
+  wraps around counts as going backwards.
+
+## Rules that must always hold
+1. A granule is released only when the bytes held exceed the budget and it has reached the minimum age.
+2. A granule is never released ahead of an older one.
+3. A second free of a held granule is rejected, and leaves the quarantine unchanged.
+4. The bytes held always equal the sum of the held granules' sizes.
+5. No granule is lost or released twice: it stays held until it's due, and then comes back as it was freed.
+6. No tick reading is lower than the one before.
+
+## Other rules
+- Granules that are freed in the same tick are released in the order of their frees.
+- A granule of size 0 is held like any other, and so is one at address 0.
+- A granule that has been released is forgotten, so its address can be freed again.

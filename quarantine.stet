@@ -8,6 +8,14 @@ import maps
 // A panic would abort the allocator's process.
 must not panic
 
+// The host defines this. It mustn't call the quarantine, or an allocator that does.
+pub port Ticks {
+  // Returns the host's tick counter. `previous` is this quarantine's last reading, or 0 at first.
+  // The host can ignore it, but a reading below it stops the call.
+  now(previous: u64) readonly -> u64
+    guarded claim result >= previous
+}
+
 // A granule is known by its address, which mustn't include tag bits. The tag is only stored.
 pub data Granule { address: u64, size: u64, tag: u64 }
 
@@ -25,16 +33,29 @@ type ByteCount = u64 where it <= max_bytes
 // What's kept under a held granule's address.
 data Contents { size: ByteCount, tag: u64 }
 
+// A held granule's place in line.
+data Arrival { address: u64, freed_at: u64 }
+
 // The granules that are being held back. Calls on one quarantine mustn't overlap.
-pub type Quarantine { granules: Map<u64, Contents> = Map(), total: ByteCount = 0 }
+pub type Quarantine {
+  budget: u64,
+  min_age: u64,
+  granules: Map<u64, Contents> = Map(),
+  // The oldest is first. A Map can't keep this order, since a removal moves its last entry.
+  queue: Deque<Arrival> = Deque(),
+  total: ByteCount = 0,
+  last_reading: u64 = 0,
+}
   // The bytes held are the sum of the held granules' sizes.
   claim @total == maps.sum(@granules, contents => Int(contents.size))
 
-// Makes an empty quarantine.
-export fn Quarantine.new() -> Quarantine {
+// Makes an empty quarantine. It releases nothing until it holds more than `budget` bytes, and no
+// granule until that has been held for `min_age` ticks.
+export fn Quarantine.new(budget: u64, min_age: u64) -> Quarantine {
+  claim result.budget == budget and result.min_age == min_age
   claim result.count() == 0 and result.bytes_held() == 0
 
-  Quarantine {}
+  Quarantine { budget, min_age }
 }
 
 // Returns the sum of the held granules' sizes.
@@ -54,7 +75,7 @@ export fn Quarantine.find(self, address: u64) -> Granule? {
 }
 
 // Takes in a granule that has just been freed. Call it on every free.
-export fn Quarantine.hold(edit self, granule: Granule) fails Rejection {
+export fn Quarantine.hold(edit self, granule: Granule) fails Rejection uses Ticks {
   claim if (old self).find(granule.address) is some(first) {
     fails Rejection.double_free(first)
   } else if old @total + granule.size > max_bytes {
@@ -71,6 +92,28 @@ export fn Quarantine.hold(edit self, granule: Granule) fails Rejection {
   if @find(granule.address) is some(first) { fail :double_free(first) }
   if granule.size > max_bytes - @total { fail :impossible_size }
 
+  freed_at = @read_ticks()
+  @queue.push_back(Arrival { address: granule.address, freed_at })
   @granules[granule.address] = Contents { size: granule.size, tag: granule.tag }
   @total += granule.size
+}
+
+// Releases the oldest granule if the bytes held exceed the budget and it has reached the minimum
+// age. On every allocation, call this until it returns none, and put each granule on a free list.
+export fn Quarantine.release(edit self) -> Granule? uses Ticks {
+  if @total <= @budget { return none }
+
+  now = @read_ticks()
+  oldest = @queue[0]
+  if now - oldest.freed_at < @min_age { return none }
+
+  @queue.pop_front()
+  contents = @granules.swap_remove(oldest.address) else never
+  @total -= contents.size
+  Granule { address: oldest.address, size: contents.size, tag: contents.tag }
+}
+
+fn Quarantine.read_ticks(edit self) -> u64 {
+  @last_reading = Ticks.now(@last_reading)
+  @last_reading
 }

@@ -2,10 +2,24 @@ const a = Granule { address: 0x1000, size: 16, tag: 1 }
 const b = Granule { address: 0x2000, size: 32, tag: 2 }
 const c = Granule { address: 0x3000, size: 64, tag: 3 }
 
-fn holding(granules: [Granule]) -> Quarantine {
-  var quarantine = Quarantine.new()
+type FakeTicks { count: u64 = 0 }
+
+FakeTicks is Ticks {
+  fn now(self, _previous: u64) -> u64 { @count }
+}
+
+with Ticks = FakeTicks {}
+
+fn holding(granules: [Granule], budget: u64 = 0, min_age: u64 = 0) -> Quarantine {
+  var quarantine = Quarantine.new(budget, min_age)
   for granule in granules { quarantine.hold(granule) }
   quarantine
+}
+
+fn release_all(edit quarantine: Quarantine) -> List<Granule> {
+  var released = List<Granule>()
+  while quarantine.release() is some(granule) { released.push(granule) }
+  released
 }
 
 test "freed granules are held, and their sizes add up" {
@@ -17,9 +31,11 @@ test "freed granules are held, and their sizes add up" {
 
 test "a double free is rejected whatever its size and tag, and changes nothing" {
   var quarantine = holding([a, b])
+  before = copy quarantine
+  Ticks.count = 5
   again = Granule { ..a, size: each(a.size, 0, u64.max_value()), tag: each(a.tag, 9) }
   expect quarantine.hold(again) fails :double_free(a)
-  expect quarantine == holding([a, b])
+  expect quarantine == before
 }
 
 test "a size that would overflow the bytes held is rejected, and changes nothing" {
@@ -37,4 +53,65 @@ test "an empty granule at address 0 is held like any other" {
   var quarantine = holding([empty])
   expect quarantine.count() == 1 and quarantine.bytes_held() == 0
   expect quarantine.hold(empty) fails :double_free(empty)
+}
+
+test "an empty quarantine releases nothing" {
+  var quarantine = holding([])
+  expect quarantine.release() is none
+}
+
+test "nothing is released at the budget, however old it is" {
+  var quarantine = holding([a, b], budget: 48)
+  Ticks.count = u64.max_value()
+  expect quarantine.release() is none
+}
+
+test "one byte over the budget releases just the oldest granule" {
+  var quarantine = holding([a, b], budget: 47)
+  expect release_all(edit quarantine) == [a]
+  expect quarantine.bytes_held() == 32 and quarantine.find(a.address) is none
+}
+
+test "a granule is released on the tick when it reaches the minimum age" {
+  start = each(0, 7, u64.max_value() - 10)
+  Ticks.count = start
+  var quarantine = holding([a], min_age: 10)
+  Ticks.count = start + 9
+  expect quarantine.release() is none
+  Ticks.count = start + 10
+  expect quarantine.release() == a
+}
+
+test "a minimum age that ends after the last tick is never reached" {
+  Ticks.count = 1
+  var quarantine = holding([a], min_age: u64.max_value())
+  Ticks.count = u64.max_value()
+  expect quarantine.release() is none
+}
+
+test "granules that are freed in one tick are released in the order of their frees" {
+  var quarantine = holding([b, c, a])
+  expect release_all(edit quarantine) == [b, c, a]
+}
+
+test "a released address can be freed again, and then waits its full turn" {
+  var quarantine = holding([a, b], min_age: 10)
+  Ticks.count = 10
+  expect quarantine.release() == a
+
+  retagged = Granule { ..a, tag: 7 }
+  quarantine.hold(retagged)
+  Ticks.count = 19
+  expect release_all(edit quarantine) == [b]
+  Ticks.count = 20
+  expect release_all(edit quarantine) == [retagged]
+}
+
+test "each reading is checked against the one before, even one that released nothing" {
+  Ticks.count = 3
+  var quarantine = holding([a], min_age: 10)
+  Ticks.count = 8
+  expect quarantine.release() is none
+  quarantine.hold(b)
+  expect Ticks.now.calls.map(call => call.args.previous) == [0, 3, 8]
 }

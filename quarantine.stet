@@ -74,6 +74,14 @@ export fn Quarantine.find(self, address: u64) -> Granule? {
   Granule { address, size: contents.size, tag: contents.tag }
 }
 
+// Changes the budget. This releases nothing by itself, and a lower budget doesn't shorten the
+// minimum age.
+export fn Quarantine.set_budget(edit self, budget: u64) {
+  claim identical(self, Quarantine { ..old self, budget })
+
+  @budget = budget
+}
+
 // Takes in a granule that has just been freed. Call it on every free.
 export fn Quarantine.hold(edit self, granule: Granule) fails Rejection uses Ticks {
   claim if (old self).find(granule.address) is some(first) {

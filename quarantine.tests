@@ -115,3 +115,21 @@ test "each reading is checked against the one before, even one that released not
   quarantine.hold(b)
   expect Ticks.now.calls.map(call => call.args.previous) == [0, 3, 8]
 }
+
+test "a lower budget releases down to it, but only granules that are old enough" {
+  var quarantine = holding([a, b], budget: 1000, min_age: 10)
+  Ticks.count = 10
+  quarantine.hold(c)
+  quarantine.set_budget(96)
+  expect quarantine.bytes_held() == 112
+  expect release_all(edit quarantine) == [a]
+
+  quarantine.set_budget(0)
+  expect release_all(edit quarantine) == [b]
+}
+
+test "a higher budget keeps granules that were due" {
+  var quarantine = holding([a, b])
+  quarantine.set_budget(48)
+  expect quarantine.release() is none
+}

@@ -1,0 +1,79 @@
+// Compares the library with a plain list that follows the words of SPEC.md.
+import quarantine { Granule, Quarantine, Ticks }
+import random
+
+data Freed { granule: Granule, tick: u64 }
+
+// `held` is in the order of the frees.
+type Model { budget: u64, min_age: u64, held: List<Freed> = [] }
+
+fn Model.bytes(self) -> u64 { @held.sum(freed => freed.granule.size) }
+
+fn Model.find(self, address: u64) -> Granule? {
+  @held.first_where(freed => freed.granule.address == address)?.granule
+}
+
+fn Model.release(edit self, now: u64) -> Granule? {
+  oldest = try @held.first()
+  if @bytes() > @budget and oldest.tick + @min_age <= now { @held.remove(0).granule } else { none }
+}
+
+type FakeTicks { count: u64 = 0 }
+
+FakeTicks is Ticks {
+  fn now(self, _previous: u64) -> u64 { @count }
+}
+
+with Ticks = FakeTicks {}
+
+fn free_in_both(edit real: Quarantine, edit model: Model, granule: Granule) {
+  if model.find(granule.address) is some(first) {
+    expect real.hold(granule) fails :double_free(first)
+  } else {
+    real.hold(granule)
+    model.held.push(Freed { granule, tick: Ticks.count })
+  }
+}
+
+fn expect_same(real: Quarantine, model: Model) {
+  expect real.bytes_held() == model.bytes() and real.count() == model.held.size
+  expect model.held.all(freed => real.find(freed.granule.address) == freed.granule)
+}
+
+// The numbers are small so that addresses repeat, and sizes and ages often land on their limits.
+type Small = u64 where it < 6
+type Step = free(Small, Small, u64) | release | wait(Small) | set_budget(Small)
+
+test "any steps agree with the model" (budget: Small, min_age: Small, steps: List<Step>) {
+  var real = Quarantine.new(budget, min_age), model = Model { budget, min_age }
+  for step in steps {
+    match step {
+      :free(address, size, tag) =>
+        free_in_both(edit real, edit model, Granule { address, size, tag })
+      :release => expect real.release() == model.release(Ticks.count)
+      :wait(ticks) => Ticks.count += ticks
+      :set_budget(bytes) => {
+        real.set_budget(bytes)
+        model.budget = bytes
+      }
+    }
+
+    expect_same(real, model)
+  }
+}
+
+// Generated lists are short, so this keeps the queue growing, shrinking and wrapping around.
+test "bursts of frees and releases agree with the model" (seed: u64) {
+  var real = Quarantine.new(100, 3), model = Model { budget: 100, min_age: 3 }
+  var rng = random.new(seed)
+  for tag in u64(0)..20 {
+    for _ in 0..rng.below(40) {
+      granule = Granule { address: u64(rng.below(200)), size: u64(rng.below(6)), tag }
+      free_in_both(edit real, edit model, granule)
+    }
+
+    Ticks.count += u64(rng.below(3))
+    for _ in 0..rng.below(40) { expect real.release() == model.release(Ticks.count) }
+    expect_same(real, model)
+  }
+}

@@ -1,0 +1,116 @@
+// A toy tagging allocator that passes its freed granules through the quarantine.
+#include <stdio.h>
+#include <stdlib.h>
+
+#include "quarantine.h"
+
+enum { GRANULE_SIZE = 16, GRANULE_COUNT = 64, TAG_COUNT = 16 };
+
+typedef struct {
+  uintptr_t address;
+  uint8_t tag;
+} Pointer;
+
+static char arena[GRANULE_COUNT][GRANULE_SIZE];
+static uint8_t tags[GRANULE_COUNT];
+static bool is_live[GRANULE_COUNT];
+static size_t free_list[GRANULE_COUNT], free_count;
+static quarantine_Quarantine quarantine;
+static uint64_t ticks;
+
+// The library reads the time through this. A real host would return a monotonic counter.
+uint64_t quarantine_Ticks_now(uint64_t previous) {
+  (void)previous;
+  return ticks;
+}
+
+static size_t slot_of(uintptr_t address) { return (address - (uintptr_t)arena) / GRANULE_SIZE; }
+
+static void start_allocator(uint64_t budget, uint64_t min_age) {
+  quarantine_Quarantine_new(budget, min_age, &quarantine);
+  for (size_t slot = GRANULE_COUNT; slot > 0; slot--) free_list[free_count++] = slot - 1;
+}
+
+static Pointer allocate(void) {
+  quarantine_GranuleOrNone released;
+  while ((released = quarantine_Quarantine_release(&quarantine)).is_some) {
+    size_t slot = slot_of(released.value.address);
+    printf("  granule %zu is released\n", slot);
+    tags[slot] = (released.value.tag + 1) % TAG_COUNT;
+    free_list[free_count++] = slot;
+  }
+
+  if (free_count == 0) {
+    fputs("out of memory\n", stderr);
+    exit(1);
+  }
+
+  size_t slot = free_list[--free_count];
+  is_live[slot] = true;
+  return (Pointer){(uintptr_t)arena[slot], tags[slot]};
+}
+
+static void deallocate(Pointer pointer) {
+  size_t slot = slot_of(pointer.address);
+
+  // The quarantine forgets a granule that it has released, so from then on only the tag catches a free.
+  if (pointer.tag != tags[slot]) {
+    printf("  caught: free of granule %zu with a stale tag\n", slot);
+    return;
+  }
+
+  quarantine_Granule granule = {.address = pointer.address, .size = GRANULE_SIZE, .tag = pointer.tag};
+  quarantine_NothingOrRejection result = quarantine_Quarantine_hold(&quarantine, &granule);
+  if (result.kind == quarantine_NothingOrRejection_ok) {
+    is_live[slot] = false;
+  } else if (result.failed.kind == quarantine_Rejection_double_free) {
+    printf("  caught: double free of granule %zu\n", slot);
+  } else {
+    printf("  caught: impossible size for granule %zu\n", slot);
+  }
+}
+
+static void store(Pointer pointer, char byte) {
+  size_t slot = slot_of(pointer.address);
+  if (is_live[slot] && pointer.tag == tags[slot]) {
+    arena[slot][0] = byte;
+  } else {
+    bool is_held = quarantine_Quarantine_find(&quarantine, pointer.address).is_some;
+    printf("  caught: use of granule %zu, which is %s\n", slot, is_held ? "in quarantine" : "retagged");
+  }
+}
+
+static void allocate_and_report(void) {
+  size_t slot = slot_of(allocate().address);
+  printf("  allocated granule %zu, with %llu bytes held\n", slot,
+         (unsigned long long)quarantine_Quarantine_bytes_held(&quarantine));
+}
+
+int main(void) {
+  puts("The budget is 64 bytes, and the minimum age is 10 ticks.");
+  start_allocator(64, 10);
+
+  puts("A burst of six frees exceeds the budget, but they're all too young:");
+  Pointer burst[6];
+  for (int i = 0; i < 6; i++) burst[i] = allocate();
+  for (int i = 0; i < 6; i++) deallocate(burst[i]);
+  allocate_and_report();
+
+  puts("A dangling pointer is used, and freed again:");
+  store(burst[0], 'x');
+  deallocate(burst[0]);
+
+  puts("Ten ticks later, the oldest are released until the budget is met:");
+  ticks += 10;
+  allocate_and_report();
+
+  puts("The budget drops to 16 bytes:");
+  quarantine_Quarantine_set_budget(&quarantine, 16);
+  allocate_and_report();
+
+  puts("The dangling pointer is tried again, after its release:");
+  store(burst[0], 'x');
+  deallocate(burst[0]);
+
+  quarantine_drop_Quarantine(&quarantine);
+}

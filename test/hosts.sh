@@ -1,0 +1,16 @@
+#!/bin/sh
+set -eu
+# Builds the library for C, and runs the C programs against it. It runs in the package's folder.
+
+stet build --lib c quarantine.stet -o dist/c
+
+compile() {
+  name=$1
+  shift
+  cc -O2 -Wall -Wextra -Werror -iquote dist/c "hosts/c/$name.c" dist/c/quarantine_rt.c \
+    dist/c/libquarantine.a -pthread "$@" -o "dist/$name"
+}
+
+compile demo
+dist/demo > dist/demo.txt
+diff hosts/c/demo.expected dist/demo.txt

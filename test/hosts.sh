@@ -17,3 +17,6 @@ diff hosts/c/demo.expected dist/demo.txt
 
 compile tests
 dist/tests
+
+compile own_memory -Wl,--wrap=malloc,--wrap=calloc,--wrap=realloc,--wrap=free
+dist/own_memory

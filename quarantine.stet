@@ -48,6 +48,21 @@ pub type Quarantine {
 }
   // The bytes held are the sum of the held granules' sizes.
   claim @total == maps.sum(@granules, contents => Int(contents.size))
+  // Each held granule is in the queue exactly once, and nothing else is.
+  claim every arrival in @queue { @granules.has(arrival.address) }
+  claim @queue.size == @granules.size
+  claim every i in 0..@queue.size {
+    every j in i + 1..@queue.size { @queue[i].address != @queue[j].address }
+  }
+  // The queue is in order of age, and nothing in it is from the future.
+  claim every i in 0..@queue.size {
+    every j in i + 1..@queue.size { @queue[i].freed_at <= @queue[j].freed_at }
+  }
+  claim every arrival in @queue { arrival.freed_at <= @last_reading }
+  claim every method {
+    @min_age == old @min_age and @last_reading >= old @last_reading
+  }
+  claim every method except [set_budget] { @budget == old @budget }
 
 // Makes an empty quarantine. It releases nothing until it holds more than `budget` bytes, and no
 // granule until that has been held for `min_age` ticks.
@@ -92,7 +107,16 @@ export fn Quarantine.hold(edit self, granule: Granule) fails Rejection uses Tick
     succeeds and @find(granule.address) == granule
   }
 
-  claim if fails { identical(self, old self) }
+  claim if fails { identical(self, old self) and Ticks.now never called }
+
+  // It goes to the back of the queue, with the time that the host gave.
+  claim if succeeds {
+    last Ticks.now returned now
+      and @last_reading == now
+      and @queue.items()
+        == old @queue.items() + [Arrival { address: granule.address, freed_at: now }]
+  }
+
   claim every other: u64 {
     other == granule.address or @find(other) == (old self).find(other)
   }
@@ -109,6 +133,29 @@ export fn Quarantine.hold(edit self, granule: Granule) fails Rejection uses Tick
 // Releases the oldest granule if the bytes held exceed the budget and it has reached the minimum
 // age. On every allocation, call this until it returns none, and put each granule on a free list.
 export fn Quarantine.release(edit self) -> Granule? uses Ticks {
+  // Within the budget, nothing happens. Over it, the answer depends on the oldest granule's age.
+  claim if old @total <= @budget {
+    result is none and identical(self, old self) and Ticks.now never called
+  } else {
+    last Ticks.now returned now
+      and @last_reading == now
+      and (result is not none) == (old @queue[0].freed_at + @min_age <= now)
+  }
+
+  // What's released is the first in the queue, as it was freed, and everything else stays.
+  claim if result is some(granule) {
+    granule.address == old @queue[0].address
+      and @queue.items() == (old @queue.items())[1..]
+      and (old self).find(granule.address) == granule
+      and @find(granule.address) is none
+  } else {
+    @queue.items() == old @queue.items()
+  }
+
+  claim every other: u64 {
+    result?.address == other or @find(other) == (old self).find(other)
+  }
+
   if @total <= @budget { return none }
 
   now = @read_ticks()

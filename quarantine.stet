@@ -1,8 +1,6 @@
 // Holds an allocator's freed granules back from reuse, so that a dangling pointer is caught instead
 // of aliasing a new allocation.
 
-pub module
-
 import maps
 
 // A panic would abort the allocator's process.
@@ -59,10 +57,28 @@ pub type Quarantine {
     every j in i + 1..@queue.size { @queue[i].freed_at <= @queue[j].freed_at }
   }
   claim every arrival in @queue { arrival.freed_at <= @last_reading }
-  claim every method {
-    @min_age == old @min_age and @last_reading >= old @last_reading
-  }
+  // Only the caller changes the limits.
+  claim every method { @min_age == old @min_age }
   claim every method except [set_budget] { @budget == old @budget }
+  // Each reading is remembered, and is no lower than the one before.
+  claim every method {
+    Ticks.now.calls.size <= 1
+      and every Ticks.now(_) returned now { old @last_reading <= now and @last_reading == now }
+  }
+  claim every method {
+    if Ticks.now never called { @last_reading == old @last_reading }
+  }
+  // No call takes a dangling pointer's protection away early. A granule stays held while there's
+  // room for it, while it's young, and while an older one is held.
+  claim every method {
+    every arrival in old @queue {
+      if not @granules.has(arrival.address) {
+        old @total > @budget
+          and arrival.freed_at + @min_age <= @last_reading
+          and every kept in @queue { arrival.freed_at <= kept.freed_at }
+      }
+    }
+  }
 
 // Makes an empty quarantine. It releases nothing until it holds more than `budget` bytes, and no
 // granule until that has been held for `min_age` ticks.
@@ -81,10 +97,21 @@ export fn Quarantine.bytes_held(self) -> u64 {
 }
 
 // Returns how many granules are held.
-export fn Quarantine.count(self) -> Int { @granules.size }
+export fn Quarantine.count(self) -> Int {
+  claim result == @queue.size
+
+  @granules.size
+}
 
 // Returns the held granule that starts at this address, if there is one.
 export fn Quarantine.find(self, address: u64) -> Granule? {
+  claim (result is not none) == @granules.has(address)
+  claim if result is some(granule) {
+    granule.address == address
+      and granule.size == @granules[address].size
+      and granule.tag == @granules[address].tag
+  }
+
   contents = try @granules.get(address)
   Granule { address, size: contents.size, tag: contents.tag }
 }
@@ -163,6 +190,11 @@ export fn Quarantine.release(edit self) -> Granule? uses Ticks {
   if now - oldest.freed_at < @min_age { return none }
 
   @queue.pop_front()
+  prove every i in 0..@queue.size { @queue[i] == (old @queue)[i + 1] }
+  prove every kept in @queue {
+    kept.address != oldest.address and oldest.freed_at <= kept.freed_at
+  }
+
   contents = @granules.swap_remove(oldest.address) else never
   @total -= contents.size
   Granule { address: oldest.address, size: contents.size, tag: contents.tag }

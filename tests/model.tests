@@ -1,6 +1,6 @@
 // Compares the library with a plain list that follows the words of SPEC.md.
-import quarantine { Granule, Quarantine, Ticks }
 import random
+import /quarantine { Granule, Quarantine, Ticks }
 
 data Freed { granule: Granule, tick: u64 }
 

@@ -21,3 +21,9 @@
 - Granules that are freed in the same tick are released in the order of their frees.
 - A granule of size 0 is held like any other, and so is one at address 0.
 - A granule that has been released is forgotten, so its address can be freed again.
+- A free that would take the bytes held past 2^63 - 1 is rejected, and changes nothing. If it's also a
+  double free, it's reported as that.
+- The minimum age is fixed when the quarantine is made. Only the budget can change.
+- The tick counter is read once for each accepted free, and once for each `release` that finds the
+  budget exceeded. No other call reads it.
+- Dropping a quarantine frees only its own records. The granules that it held are never released.

@@ -190,6 +190,8 @@ export fn Quarantine.release(edit self) -> Granule? uses Ticks {
   if now - oldest.freed_at < @min_age { return none }
 
   @queue.pop_front()
+
+  // The rest move up by one, so they're all younger or as old, and have other addresses.
   prove every i in 0..@queue.size { @queue[i] == (old @queue)[i + 1] }
   prove every kept in @queue {
     kept.address != oldest.address and oldest.freed_at <= kept.freed_at

@@ -47,6 +47,13 @@ int main(void) {
 }
 ```
 
+It prints:
+
+```text
+double free
+0x1000 may be reused
+```
+
 | `quarantine_Quarantine_…` | What it does |
 |-|-|
 | `new(budget, min_age, &q)` | Makes an empty quarantine. |

@@ -2,9 +2,16 @@
 // of aliasing a new allocation.
 
 import maps
+import ./ledger { Ledger }
 
 // A panic would abort the allocator's process.
 must not panic
+
+// Only a free or a release that C has asked for is entered in the ledger. package.stet keeps other
+// functions from calling these exports.
+claim never uses Ledger.new except [Quarantine.new]
+claim never uses Ledger.note_free except [Quarantine.hold]
+claim never uses Ledger.note_release except [Quarantine.release]
 
 // The host defines this. It mustn't call the quarantine, or an allocator that does.
 pub port Ticks {
@@ -43,7 +50,17 @@ pub type Quarantine {
   queue: Deque<Arrival> = Deque(),
   total: ByteCount = 0,
   last_reading: u64 = 0,
+  ledger: Ledger,
 }
+  // What's held is just what was freed and hasn't been released. It's in the order of the frees,
+  // and each granule has the address, size, tag and tick of its free.
+  claim @queue.size == @ledger.held.size
+  claim every i, free in @ledger.held {
+    @queue[i] == Arrival { address: free.granule.address, freed_at: free.tick }
+      and @granules.has(free.granule.address)
+      and @granules[free.granule.address].size == free.granule.size
+      and @granules[free.granule.address].tag == free.granule.tag
+  }
   // The bytes held are the sum of the held granules' sizes.
   claim @total == maps.sum(@granules, contents => Int(contents.size))
   // Each held granule is in the queue exactly once, and nothing else is.
@@ -86,7 +103,7 @@ export fn Quarantine.new(budget: u64, min_age: u64) -> Quarantine {
   claim result.budget == budget and result.min_age == min_age
   claim result.count() == 0 and result.bytes_held() == 0
 
-  Quarantine { budget, min_age }
+  Quarantine { budget, min_age, ledger: Ledger.new() }
 }
 
 // Returns the sum of the held granules' sizes.
@@ -155,6 +172,7 @@ export fn Quarantine.hold(edit self, granule: Granule) fails Rejection uses Tick
   @queue.push_back(Arrival { address: granule.address, freed_at })
   @granules[granule.address] = Contents { size: granule.size, tag: granule.tag }
   @total += granule.size
+  @ledger.note_free(granule, freed_at)
 }
 
 // Releases the oldest granule if the bytes held exceed the budget and it has reached the minimum
@@ -199,7 +217,9 @@ export fn Quarantine.release(edit self) -> Granule? uses Ticks {
 
   contents = @granules.swap_remove(oldest.address) else never
   @total -= contents.size
-  Granule { address: oldest.address, size: contents.size, tag: contents.tag }
+  granule = Granule { address: oldest.address, size: contents.size, tag: contents.tag }
+  @ledger.note_release(granule)
+  granule
 }
 
 fn Quarantine.read_ticks(edit self) -> u64 {

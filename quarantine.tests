@@ -22,6 +22,21 @@ fn release_all(edit quarantine: Quarantine) -> List<Granule> {
   released
 }
 
+// A Quarantine can't be copied or compared, because of its ledger. This is all that it stores.
+data Stored {
+  budget: u64,
+  min_age: u64,
+  granules: Map<u64, Contents>,
+  queue: Deque<Arrival>,
+  total: u64,
+  last_reading: u64,
+}
+
+fn stored(quarantine: Quarantine) -> Stored {
+  Quarantine { budget, min_age, granules, queue, total, last_reading, ledger: _ } = quarantine
+  Stored { budget, min_age, granules, queue, total, last_reading }
+}
+
 test "freed granules are held, and their sizes add up" {
   quarantine = holding([a, b])
   expect quarantine.count() == 2 and quarantine.bytes_held() == 48
@@ -31,18 +46,18 @@ test "freed granules are held, and their sizes add up" {
 
 test "a double free is rejected whatever its size and tag, and changes nothing" {
   var quarantine = holding([a, b])
-  before = copy quarantine
+  before = stored(quarantine)
   Ticks.count = 5
   again = Granule { ..a, size: each(a.size, 0, u64.max_value()), tag: each(a.tag, 9) }
   expect quarantine.hold(again) fails :double_free(a)
-  expect quarantine == before
+  expect stored(quarantine) == before
 }
 
 test "a size that would overflow the bytes held is rejected, and changes nothing" {
   var quarantine = holding([a])
   size = each(max_bytes - a.size + 1, u64.max_value())
   expect quarantine.hold(Granule { ..b, size }) fails :impossible_size
-  expect quarantine == holding([a])
+  expect stored(quarantine) == stored(holding([a]))
 
   quarantine.hold(Granule { ..b, size: max_bytes - a.size })
   expect quarantine.bytes_held() == max_bytes

@@ -11,22 +11,49 @@ pub data Free { granule: Granule, tick: u64 }
 
 // It's unique so that no code can keep an earlier ledger, or a blank one, and put that back.
 pub unique type Ledger {
+  pub readonly budget: ProofOnly<u64>,
+  pub readonly min_age: ProofOnly<u64>,
+  // The latest reading of the host's tick counter.
+  pub readonly now: ProofOnly<u64>,
   // The frees that have been accepted and not yet released, in the order that they were made.
   pub readonly held: ProofOnly<List<Free>>,
 }
 
-pub fn Ledger.new() -> Ledger { Ledger { held: proof_only([]) } }
+pub fn Ledger.new(budget: u64, min_age: u64) -> Ledger {
+  Ledger {
+    budget: proof_only(budget),
+    min_age: proof_only(min_age),
+    now: proof_only(0),
+    held: proof_only([]),
+  }
+}
 
-pub fn Ledger.note_free(edit self, granule: Granule, tick: u64) {
+pub spec fn Ledger.bytes(self) -> Int { @held.sum(free => free.granule.size) }
+
+pub fn Ledger.note_budget(edit self, budget: u64) { @budget = proof_only(budget) }
+
+pub fn Ledger.note_reading(edit self, now: u64) {
+  // No reading is lower than the one before.
+  proved require now >= @now
+
+  @now = proof_only(now)
+}
+
+pub fn Ledger.note_free(edit self, granule: Granule) {
   // A granule is never held twice.
   proved require every earlier in @held { earlier.granule.address != granule.address }
 
-  @held = proof_only(@held + [Free { granule, tick }])
+  @held = proof_only(@held + [Free { granule, tick: @now }])
 }
 
 pub fn Ledger.note_release(edit self, granule: Granule) {
   // It's the earliest free, even among those of one tick, and it's just as it was freed.
   proved require @held.size > 0 and granule == @held[0].granule
+
+  // A dangling pointer keeps its protection while there's room for the granule, and while it's
+  // young.
+  proved require @bytes() > @budget
+  proved require @held[0].tick + @min_age <= @now
 
   @held = proof_only(@held[1..])
 }

@@ -7,11 +7,17 @@ import ./ledger { Ledger }
 // A panic would abort the allocator's process.
 must not panic
 
-// Only a free or a release that C has asked for is entered in the ledger. package.stet keeps other
-// functions from calling these exports.
+// The ledger only records what C has asked for or answered. package.stet keeps other functions from
+// going through these exports.
 claim never uses Ledger.new except [Quarantine.new]
+claim never uses Ledger.note_budget except [Quarantine.set_budget]
 claim never uses Ledger.note_free except [Quarantine.hold]
 claim never uses Ledger.note_release except [Quarantine.release]
+claim never uses Ledger.note_reading except [Quarantine.read_ticks]
+
+// Every reading is remembered, and only a free or a release takes one.
+claim never uses Ticks.now except [Quarantine.read_ticks]
+claim never uses Quarantine.read_ticks except [Quarantine.hold, Quarantine.release]
 
 // The host defines this. It mustn't call the quarantine, or an allocator that does.
 pub port Ticks {
@@ -52,6 +58,8 @@ pub type Quarantine {
   last_reading: u64 = 0,
   ledger: Ledger,
 }
+  // The limits are the ones that the caller gave, and the time is the one that the host gave.
+  claim @budget == @ledger.budget and @min_age == @ledger.min_age and @last_reading == @ledger.now
   // What's held is just what was freed and hasn't been released. It's in the order of the frees,
   // and each granule has the address, size, tag and tick of its free.
   claim @queue.size == @ledger.held.size
@@ -63,6 +71,7 @@ pub type Quarantine {
   }
   // The bytes held are the sum of the held granules' sizes.
   claim @total == maps.sum(@granules, contents => Int(contents.size))
+  claim @total == @ledger.bytes()
   // Each held granule is in the queue exactly once, and nothing else is.
   claim every arrival in @queue { @granules.has(arrival.address) }
   claim @queue.size == @granules.size
@@ -103,7 +112,7 @@ export fn Quarantine.new(budget: u64, min_age: u64) -> Quarantine {
   claim result.budget == budget and result.min_age == min_age
   claim result.count() == 0 and result.bytes_held() == 0
 
-  Quarantine { budget, min_age, ledger: Ledger.new() }
+  Quarantine { budget, min_age, ledger: Ledger.new(budget, min_age) }
 }
 
 // Returns the sum of the held granules' sizes.
@@ -136,9 +145,10 @@ export fn Quarantine.find(self, address: u64) -> Granule? {
 // Changes the budget. This releases nothing by itself, and a lower budget doesn't shorten the
 // minimum age.
 export fn Quarantine.set_budget(edit self, budget: u64) {
-  claim identical(self, Quarantine { ..old self, budget })
+  claim identical(self, Quarantine { ..old self, budget, ledger: @ledger })
 
   @budget = budget
+  @ledger.note_budget(budget)
 }
 
 // Takes in a granule that has just been freed. Call it on every free.
@@ -165,6 +175,8 @@ export fn Quarantine.hold(edit self, granule: Granule) fails Rejection uses Tick
     other == granule.address or @find(other) == (old self).find(other)
   }
 
+  claim Ticks.now.calls.size <= 1
+
   if @find(granule.address) is some(first) { fail :double_free(first) }
   if granule.size > max_bytes - @total { fail :impossible_size }
 
@@ -172,7 +184,7 @@ export fn Quarantine.hold(edit self, granule: Granule) fails Rejection uses Tick
   @queue.push_back(Arrival { address: granule.address, freed_at })
   @granules[granule.address] = Contents { size: granule.size, tag: granule.tag }
   @total += granule.size
-  @ledger.note_free(granule, freed_at)
+  @ledger.note_free(granule)
 }
 
 // Releases the oldest granule if the bytes held exceed the budget and it has reached the minimum
@@ -201,6 +213,8 @@ export fn Quarantine.release(edit self) -> Granule? uses Ticks {
     result?.address == other or @find(other) == (old self).find(other)
   }
 
+  claim Ticks.now.calls.size <= 1
+
   if @total <= @budget { return none }
 
   now = @read_ticks()
@@ -223,6 +237,12 @@ export fn Quarantine.release(edit self) -> Granule? uses Ticks {
 }
 
 fn Quarantine.read_ticks(edit self) -> u64 {
+  // The time comes from the host, and never goes backwards.
+  claim Ticks.now.calls.size == 1
+  claim last Ticks.now returned now and result == now and @last_reading == now
+  claim result >= old @last_reading
+
   @last_reading = Ticks.now(@last_reading)
+  @ledger.note_reading(@last_reading)
   @last_reading
 }

@@ -83,28 +83,6 @@ pub type Quarantine {
     every j in i + 1..@queue.size { @queue[i].freed_at <= @queue[j].freed_at }
   }
   claim every arrival in @queue { arrival.freed_at <= @last_reading }
-  // Only the caller changes the limits.
-  claim every method { @min_age == old @min_age }
-  claim every method except [set_budget] { @budget == old @budget }
-  // Each reading is remembered, and is no lower than the one before.
-  claim every method {
-    Ticks.now.calls.size <= 1
-      and every Ticks.now(_) returned now { old @last_reading <= now and @last_reading == now }
-  }
-  claim every method {
-    if Ticks.now never called { @last_reading == old @last_reading }
-  }
-  // No call takes a dangling pointer's protection away early. A granule stays held while there's
-  // room for it, while it's young, and while an older one is held.
-  claim every method {
-    every arrival in old @queue {
-      if not @granules.has(arrival.address) {
-        old @total > @budget
-          and arrival.freed_at + @min_age <= @last_reading
-          and every kept in @queue { arrival.freed_at <= kept.freed_at }
-      }
-    }
-  }
 
 // Makes an empty quarantine. It releases nothing until it holds more than `budget` bytes, and no
 // granule until that has been held for `min_age` ticks.

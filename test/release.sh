@@ -23,3 +23,24 @@ cc -O2 -Wall -Wextra -Werror -iquote $out $out/example.c $out/quarantine_rt.c $o
   -pthread -o $out/example
 $out/example > $out/example.txt
 diff $out/example.expected $out/example.txt
+
+# The header gives each claim's verdict, and mustn't doubt what README.md calls proved. Stet lists a
+# `claim every method` there as not proved, even when it is, so state such a rule in ledger.stet.
+grep -o '^// Claims .*:$' $out/quarantine.h | sort -u > $out/verdicts.txt
+echo '// Claims proved about the Stet source:' | diff - $out/verdicts.txt
+sed -n '/^\/\/ Limits of those proofs:$/,/^[^/]/p' $out/quarantine.h | grep '^// -' | sort -u > $out/limits.txt
+echo "// - A claim's proof is qualified: if the code that its host hands over keeps to it." |
+  diff - $out/limits.txt
+
+# The proofs follow each quarantine, so they wouldn't notice a call that put a second one in the place
+# of the first. These are the only calls that can change one. Before you add to them, make sure that
+# the new call can't get hold of a second.
+sed 's/const quarantine_Quarantine \*//g' $out/quarantine.h |
+  sed -En 's/^[^/#(]* (quarantine_[A-Za-z0-9_]+\(.*quarantine_Quarantine.*\));$/\1/p' > $out/edits.txt
+diff - $out/edits.txt <<'END'
+quarantine_Quarantine_new(uint64_t budget, uint64_t min_age, quarantine_Quarantine *result)
+quarantine_Quarantine_set_budget(quarantine_Quarantine *self, uint64_t budget)
+quarantine_Quarantine_hold(quarantine_Quarantine *self, const quarantine_Granule *granule)
+quarantine_Quarantine_release(quarantine_Quarantine *self)
+quarantine_drop_Quarantine(quarantine_Quarantine *value)
+END

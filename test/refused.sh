@@ -1,0 +1,137 @@
+#!/bin/sh
+set -eu
+# Breaks a rule in a copy of the library, and expects the gate to refuse it for the right reason. So
+# it notices if a claim is lost or loosened. It runs in the package's folder.
+
+package=$PWD
+copy=$(mktemp -d)
+trap 'rm -rf "$copy"' EXIT
+cd "$copy"
+
+start() {
+  echo "$1"
+  for name in package.stet ledger.stet quarantine.stet README.md hosts test; do
+    cp -R "$package/$name" .
+  done
+}
+
+# These two name the edit, and then make it.
+add() {
+  start "$1"
+  cat >> quarantine.stet
+}
+
+change() {
+  start "$1"
+  sed "$2" "$package/quarantine.stet" > quarantine.stet
+}
+
+# Expects a command to fail, and to print these words.
+refused_by() {
+  words=$1
+  shift
+  if "$@" > report.txt 2>&1; then echo "  It was accepted." && exit 1; fi
+  grep -qF -- "$words" report.txt || { cat report.txt && exit 1; }
+}
+
+unproved() { refused_by "$1" stet prove; }
+
+add "A fair new method, which has to be accepted" <<'END'
+export fn Quarantine.reserve(edit self) { @queue.reserve(16) }
+END
+stet prove > report.txt 2>&1 || { cat report.txt && exit 1; }
+
+add "Making the oldest granule look older" <<'END'
+export fn Quarantine.hurry(edit self) { if @queue.size > 0 { @queue[0].freed_at = 0 } }
+END
+unproved "Quarantine.hurry"
+
+add "Changing a held granule's tag" <<'END'
+export fn Quarantine.retag(edit self, address: u64, tag: u64) {
+  if edit @granules.get(address) is some(contents) { contents.tag = tag }
+}
+END
+unproved "Quarantine.retag"
+
+add "Swapping two granules that were freed in one tick" <<'END'
+export fn Quarantine.jump(edit self) {
+  if @queue.size < 2 or @queue[0].freed_at != @queue[1].freed_at { return }
+  first = @queue[0]
+  @queue[0] = @queue[1]
+  @queue[1] = first
+}
+END
+unproved "Quarantine.jump"
+
+add "Emptying a quarantine's fields" <<'END'
+export fn flush(edit q: Quarantine) {
+  q.queue = Deque()
+  q.granules = Map()
+  q.total = 0
+}
+END
+unproved '`flush`'
+
+add "Replacing a quarantine with a new one" <<'END'
+export fn flush(edit q: Quarantine) { q = Quarantine.new(q.budget, q.min_age) }
+END
+unproved "Quarantine.new, which nobody may use"
+
+add "Replacing a quarantine and its ledger" <<'END'
+export fn flush(edit q: Quarantine) {
+  q = Quarantine { budget: 0, min_age: 0, ledger: Ledger.new(0, 0) }
+}
+END
+unproved "claim never uses Ledger.new"
+
+add "Replacing a quarantine with one from C" <<'END'
+export fn Quarantine.restore(edit self, take other: Quarantine) { self = other }
+END
+refused_by "> quarantine_Quarantine_restore(" test/release.sh
+
+add "Releasing granules without handing them back" <<'END'
+export fn trim(edit q: Quarantine) { while q.release() is not none {} }
+END
+unproved "Quarantine.release, which nobody may use"
+
+add "Lowering the budget unasked" <<'END'
+export fn squeeze(edit q: Quarantine) { q.set_budget(0) }
+END
+unproved "Quarantine.set_budget, which nobody may use"
+
+add "Lowering the minimum age" <<'END'
+export fn hurry(edit q: Quarantine) { q.min_age = 0 }
+END
+unproved '`hurry`'
+
+add "Making up a tick reading" <<'END'
+export fn skip_ahead(edit q: Quarantine) {
+  q.last_reading = u64.max_value()
+  q.ledger.note_reading(q.last_reading)
+}
+END
+unproved "claim never uses Ledger.note_reading"
+
+add "Reading the ticks and forgetting the reading" <<'END'
+export fn Quarantine.peek(self) -> u64 { Ticks.now(0) }
+END
+unproved "claim never uses Ticks.now"
+
+add "Panicking" <<'END'
+export fn Quarantine.oldest_address(self) -> u64 { @queue[0].address }
+END
+unproved "must not panic"
+
+change "Ignoring a new budget" '/^  @budget = budget$/d; /@ledger.note_budget(budget)/d'
+unproved "this claim is false"
+
+# These change release's claim along with its code, so that only the ledger can object.
+change "Releasing at the budget" 's/@total <= @budget/@total < @budget or OLD @total == 0/
+  /claim/s/OLD/old/; s/OLD //'
+unproved "@bytes() > @budget"
+
+change "Releasing a tick early" 's/+ @min_age <= now/+ @min_age <= now + 1/
+  s/now - oldest.freed_at < @min_age/@min_age > 0 and now - oldest.freed_at < @min_age - 1/'
+unproved "@held[0].tick + @min_age <= @now"
+
+echo "Each edit that breaks a rule was refused."

@@ -39,6 +39,9 @@ pub type Rejection =
 // The most bytes that can be held, which is C's PTRDIFF_MAX.
 export const max_bytes: u64 = (1 << 63) - 1
 
+// The other claims name the constant, so this ties it to the number in README.md.
+claim max_bytes == 9_223_372_036_854_775_807
+
 type ByteCount = u64 where it <= max_bytes
 
 // What's kept under a held granule's address.
@@ -154,6 +157,7 @@ export fn Quarantine.hold(edit self, granule: Granule) fails Rejection uses Tick
   }
 
   claim Ticks.now.calls.size <= 1
+  claim terminates
 
   if @find(granule.address) is some(first) { fail :double_free(first) }
   if granule.size > max_bytes - @total { fail :impossible_size }
@@ -192,6 +196,7 @@ export fn Quarantine.release(edit self) -> Granule? uses Ticks {
   }
 
   claim Ticks.now.calls.size <= 1
+  claim terminates
 
   if @total <= @budget { return none }
 

@@ -7,7 +7,7 @@ data Freed { granule: Granule, tick: u64 }
 // `held` is in the order of the frees.
 type Model { budget: u64, min_age: u64, held: List<Freed> = [] }
 
-fn Model.bytes(self) -> u64 { @held.sum(freed => freed.granule.size) }
+fn Model.bytes(self) -> i128 { @held.sum(freed => i128(freed.granule.size)) }
 
 fn Model.find(self, address: u64) -> Granule? {
   @held.first_where(freed => freed.granule.address == address)?.granule
@@ -15,7 +15,8 @@ fn Model.find(self, address: u64) -> Granule? {
 
 fn Model.release(edit self, now: u64) -> Granule? {
   oldest = try @held.first()
-  if @bytes() > @budget and oldest.tick + @min_age <= now { @held.remove(0).granule } else { none }
+  is_old_enough = i128(oldest.tick) + @min_age <= now
+  if @bytes() > @budget and is_old_enough { @held.remove(0).granule } else { none }
 }
 
 type FakeTicks { count: u64 = 0 }
@@ -29,6 +30,8 @@ with Ticks = FakeTicks {}
 fn free_in_both(edit real: Quarantine, edit model: Model, granule: Granule) {
   if model.find(granule.address) is some(first) {
     expect real.hold(granule) fails :double_free(first)
+  } else if model.bytes() + granule.size > Int.max_value() {
+    expect real.hold(granule) fails :impossible_size
   } else {
     real.hold(granule)
     model.held.push(Freed { granule, tick: Ticks.count })
@@ -59,6 +62,44 @@ test "any steps agree with the model" (budget: Small, min_age: Small, steps: Lis
     }
 
     expect_same(real, model)
+  }
+}
+
+// Sums and differences of these are near the limits of an Int and a u64, on both sides.
+table Extreme  | value: u64 {
+  zero         | 0
+  one          | 1
+  half_of_int  | 1 << 62
+  largest_int  | (1 << 63) - 1
+  past_int     | 1 << 63
+  next_to_last | u64.max_value() - 1
+  largest      | u64.max_value()
+}
+
+type ExtremeStep =
+  | free(Extreme, Extreme, Extreme)
+  | release
+  | wait_until(Extreme)
+  | set_budget(Extreme)
+
+test "extreme numbers agree with the model" (min_age: Extreme, steps: List<ExtremeStep>) {
+  var real = Quarantine.new(0, min_age.value), model = Model { budget: 0, min_age: min_age.value }
+  for step in steps {
+    match step {
+      :free(address, size, tag) => {
+        granule = Granule { address: address.value, size: size.value, tag: tag.value }
+        free_in_both(edit real, edit model, granule)
+      }
+      :release => expect real.release() == model.release(Ticks.count)
+      :wait_until(tick) => Ticks.count = max(Ticks.count, tick.value)
+      :set_budget(bytes) => {
+        real.set_budget(bytes.value)
+        model.budget = bytes.value
+      }
+    }
+
+    expect_same(real, model)
+    expect Extreme.all.all(address => real.find(address.value) == model.find(address.value))
   }
 }
 

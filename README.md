@@ -66,6 +66,8 @@ double free
 The allocator has to:
 - **Pass addresses without tag bits.** A granule is known by its address alone.
 - **Lock around every call,** if several threads share a quarantine.
+- **Return from the tick callback, and not call the library from it.** The proofs of `hold` and `release`
+  assume both, which is why quarantine.h calls them qualified.
 - **Give the library other memory, if the allocator is the process's malloc.** The library never touches
   a granule. It keeps its records in memory from malloc, unless you first call `quarantine_use_allocator`,
   as hosts/c/own_memory.c does. If that memory runs out, the process aborts.

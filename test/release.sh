@@ -28,9 +28,13 @@ diff $out/example.expected $out/example.txt
 # `claim every method` there as not proved, even when it is, so state such a rule in ledger.stet.
 grep -o '^// Claims .*:$' $out/quarantine.h | sort -u > $out/verdicts.txt
 echo '// Claims proved about the Stet source:' | diff - $out/verdicts.txt
+
+# These two limits are the ones that README.md gives for the tick callback.
 sed -n '/^\/\/ Limits of those proofs:$/,/^[^/]/p' $out/quarantine.h | grep '^// -' | sort -u > $out/limits.txt
-echo "// - A claim's proof is qualified: if the code that its host hands over keeps to it." |
-  diff - $out/limits.txt
+diff - $out/limits.txt <<'END'
+// - A claim's proof is qualified: assuming that `Ticks.now` returns.
+// - A claim's proof is qualified: if the code that its host hands over keeps to it.
+END
 
 # The proofs follow each quarantine, so they wouldn't notice a call that put a second one in the place
 # of the first. These are the only calls that can change one. Before you add to them, make sure that

@@ -15,7 +15,7 @@ compile demo
 dist/demo > dist/demo.txt
 diff hosts/c/demo.expected dist/demo.txt
 
-compile tests
+compile tests -Wl,--wrap=getentropy
 dist/tests
 
 compile own_memory -Wl,--wrap=malloc,--wrap=calloc,--wrap=realloc,--wrap=free

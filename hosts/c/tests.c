@@ -1,4 +1,5 @@
-// Tests the built library through its C header.
+// Tests the built library through its C header. It's linked with --wrap for getentropy.
+#include <errno.h>
 #include <pthread.h>
 #include <signal.h>
 #include <stdio.h>
@@ -111,7 +112,7 @@ static void test_impossible_size(void) {
   EXPECT(quarantine_Quarantine_count(&quarantine) == 0);
 }
 
-static void expect_abort_over_ticks(void (*call)(void)) {
+static void expect_abort(void (*call)(void), const char *reason) {
   int errors[2], status;
   EXPECT(pipe(errors) == 0);
   pid_t child = fork();
@@ -127,7 +128,7 @@ static void expect_abort_over_ticks(void (*call)(void)) {
   EXPECT(waitpid(child, &status, 0) == child && WIFSIGNALED(status) && WTERMSIG(status) == SIGABRT);
   char message[1000] = {0};
   EXPECT(read(errors[0], message, sizeof message - 1) > 0);
-  EXPECT(strstr(message, "Ticks.now") != NULL);
+  EXPECT(strstr(message, reason) != NULL);
   close(errors[0]);
 }
 
@@ -141,13 +142,40 @@ static void test_ticks_going_backwards(void) {
 
   // This is later than every free, so only the last reading shows that it's wrong.
   ticks = 7;
-  expect_abort_over_ticks(hold_another);
-  expect_abort_over_ticks(release_one);
+  expect_abort(hold_another, "Ticks.now");
+  expect_abort(release_one, "Ticks.now");
 }
+
+static bool is_entropy_denied;
+int __real_getentropy(void *buffer, size_t size);
+
+int __wrap_getentropy(void *buffer, size_t size) {
+  if (!is_entropy_denied) return __real_getentropy(buffer, size);
+  errno = EPERM;
+  return -1;
+}
+
+static void hold_in_a_sandbox(void) {
+  is_entropy_denied = true;
+  hold_range(0, 100);
+}
+
+// The process seeds its hashes once, so this has to be the first test.
+static void test_no_random_bytes(void) { expect_abort(hold_in_a_sandbox, "Entropy"); }
 
 enum { THREADS = 4, CONTESTED = 50000 };
 static pthread_mutex_t lock = PTHREAD_MUTEX_INITIALIZER;
 static pthread_barrier_t starting_line;
+
+// Each thread is passed its own number.
+static void run_threads(void *(*work)(void *)) {
+  pthread_t threads[THREADS];
+  pthread_barrier_init(&starting_line, NULL, THREADS);
+  for (uintptr_t i = 0; i < THREADS; i++) EXPECT(pthread_create(&threads[i], NULL, work, (void *)i) == 0);
+  for (int i = 0; i < THREADS; i++) pthread_join(threads[i], NULL);
+  pthread_barrier_destroy(&starting_line);
+}
+
 static int times_accepted[CONTESTED];
 
 static void *free_every_granule(void *unused) {
@@ -161,20 +189,72 @@ static void *free_every_granule(void *unused) {
 }
 
 static void test_threads_freeing_the_same_granules(void) {
-  pthread_t threads[THREADS];
-  pthread_barrier_init(&starting_line, NULL, THREADS);
-  for (int i = 0; i < THREADS; i++) EXPECT(pthread_create(&threads[i], NULL, free_every_granule, NULL) == 0);
-  for (int i = 0; i < THREADS; i++) pthread_join(threads[i], NULL);
-
+  run_threads(free_every_granule);
   for (int n = 0; n < CONTESTED; n++) EXPECT(times_accepted[n] == 1);
   ticks = 10;
   expect_released(0, CONTESTED - 100);
 }
 
+// The accepted frees, in the order in which they got the lock.
+enum { CALLS_EACH = 50000, ADDRESSES = 300 };
+static struct {
+  quarantine_Granule granule;
+  uint64_t tick;
+} frees[THREADS * CALLS_EACH];
+static uint64_t free_count, release_count, budget;
+static bool is_held[ADDRESSES];
+
+static void free_and_check(uint64_t n) {
+  quarantine_Granule granule = nth_granule(n);
+  granule.tag = ~free_count;  // This tells the frees of one address apart, and uses all 64 bits.
+  EXPECT((hold(granule).kind == quarantine_NothingOrRejection_ok) == !is_held[n]);
+  if (is_held[n]) return;
+  is_held[n] = true;
+  frees[free_count].granule = granule;
+  frees[free_count++].tick = ticks;
+}
+
+static void release_and_check(void) {
+  bool is_due = (free_count - release_count) * 16 > budget && frees[release_count].tick + MIN_AGE <= ticks;
+  quarantine_GranuleOrNone released = quarantine_Quarantine_release(&quarantine);
+  EXPECT(released.is_some == is_due);
+  if (!is_due) return;
+  EXPECT(is_same(released.value, frees[release_count++].granule));
+  is_held[(released.value.address - nth_granule(0).address) / 16] = false;
+}
+
+static void *make_mixed_calls(void *first_seed) {
+  unsigned seed = (uintptr_t)first_seed;
+  pthread_barrier_wait(&starting_line);
+  for (int i = 0; i < CALLS_EACH; i++) {
+    int choice = rand_r(&seed) % 100, n = rand_r(&seed) % ADDRESSES;
+    pthread_mutex_lock(&lock);
+    if (choice < 1) quarantine_Quarantine_set_budget(&quarantine, budget = n * 8);
+    else if (choice < 4) ticks++;
+    else if (choice < 50) free_and_check(n);
+    else release_and_check();
+    EXPECT(bytes_held() == (free_count - release_count) * 16);
+    pthread_mutex_unlock(&lock);
+  }
+  return NULL;
+}
+
+static void test_threads_freeing_and_releasing(void) {
+  budget = BUDGET;
+  run_threads(make_mixed_calls);
+  EXPECT(release_count > 10 * ADDRESSES);
+}
+
 int main(void) {
   void (*tests[])(void) = {
-    test_large_bursts,    test_budget_changes,        test_double_free,
-    test_impossible_size, test_ticks_going_backwards, test_threads_freeing_the_same_granules,
+    test_no_random_bytes,
+    test_large_bursts,
+    test_budget_changes,
+    test_double_free,
+    test_impossible_size,
+    test_ticks_going_backwards,
+    test_threads_freeing_the_same_granules,
+    test_threads_freeing_and_releasing,
   };
 
   for (size_t i = 0; i < sizeof tests / sizeof *tests; i++) {

@@ -40,7 +40,7 @@ END
 # of the first. These are the only calls that can change one. Before you add to them, make sure that
 # the new call can't get hold of a second.
 sed 's/const quarantine_Quarantine \*//g' $out/quarantine.h |
-  sed -En 's/^[^/#(]* (quarantine_[A-Za-z0-9_]+\(.*quarantine_Quarantine.*\));$/\1/p' > $out/edits.txt
+  sed -En 's/^[^/#(]*[ *](quarantine_[A-Za-z0-9_]+\(.*quarantine_Quarantine.*\));$/\1/p' > $out/edits.txt
 diff - $out/edits.txt <<'END'
 quarantine_Quarantine_new(uint64_t budget, uint64_t min_age, quarantine_Quarantine *result)
 quarantine_Quarantine_set_budget(quarantine_Quarantine *self, uint64_t budget)

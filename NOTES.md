@@ -8,22 +8,20 @@
 - **What should a tick reading that goes backwards do?** The spec says that it never happens. Today it
   stops the call, which aborts the process, since no age could be trusted after it. A counter that
   wraps around counts as going backwards.
+- **May the hardened runtime forbid `getentropy`?** Stet's Map seeds its hashes with it, so today a
+  sandbox that denies it aborts the process on an early free.
 
 ## Rules that must always hold
 1. A granule is released only when the bytes held exceed the budget and it has reached the minimum age.
-2. A granule is never released ahead of an older one.
+2. A granule is never released ahead of one that was freed before it, even in the same tick.
 3. A second free of a held granule is rejected, and leaves the quarantine unchanged.
 4. The bytes held always equal the sum of the held granules' sizes.
 5. No granule is lost or released twice: it stays held until it's due, and then comes back as it was freed.
 6. No tick reading is lower than the one before.
+7. Only the caller changes the budget, and the minimum age is fixed when the quarantine is made.
 
 ## Other rules
-- Granules that are freed in the same tick are released in the order of their frees.
 - A granule of size 0 is held like any other, and so is one at address 0.
 - A granule that has been released is forgotten, so its address can be freed again.
 - A free that would take the bytes held past 2^63 - 1 is rejected, and changes nothing. If it's also a
   double free, it's reported as that.
-- The minimum age is fixed when the quarantine is made. Only the budget can change.
-- The tick counter is read once for each accepted free, and once for each `release` that finds the
-  budget exceeded. No other call reads it.
-- Dropping a quarantine frees only its own records. The granules that it held are never released.

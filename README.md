@@ -71,20 +71,39 @@ The allocator has to:
 - **Give the library other memory, if the allocator is the process's malloc.** The library never touches
   a granule. It keeps its records in memory from malloc, unless you first call `quarantine_use_allocator`,
   as hosts/c/own_memory.c does. If that memory runs out, the process aborts.
+- **Allow `getentropy`,** if the process is sandboxed. The library seeds its hashes with it, once a few
+  granules are held, and the process aborts if it fails.
 
 The records take 60 to 85 bytes for each granule at the peak, which the budget doesn't count, and they
 don't shrink. A free and its release together took about 60 ns with a thousand granules held, and 300 ns
 with ten million. A free that makes the records grow takes time in proportion to their size.
 
 ## What's proved
-These hold for any calls, as long as C keeps to the rules at the top of quarantine.h.
-- `release` returns a granule exactly when it's the oldest, the bytes held exceed the budget, and it has
-  reached the minimum age. No call lets one go ahead of an older one, or in any other way.
-- A granule comes back once, with the address, size and tag that it was freed with.
+These hold for any calls, as long as C keeps to the rules above and those at the top of quarantine.h.
+- `release` returns a granule exactly when the bytes held exceed the budget and the oldest granule has
+  reached the minimum age. It returns that one. Of those freed in one tick, the first freed is the oldest.
+- No other call lets a granule go, or changes its address, size, tag, age or place in line. So a granule
+  comes back once, as it was freed.
 - A second free of a held granule is rejected, and leaves the quarantine unchanged. Any other free is
   accepted, unless the bytes held would pass 2^63 - 1.
 - The bytes held always equal the sum of the held granules' sizes.
-- No call panics, unless the ticks go backwards or memory runs out.
+- The budget changes only when you call `set_budget`, and the minimum age never does.
+- Ages come only from the tick callback, which is read once for each accepted free, and once for each
+  `release` that finds the budget exceeded.
+- `hold` and `release` always end. No call panics, unless the ticks go backwards, memory runs out or
+  `getentropy` fails.
+
+A function that's added later has to keep the granules, the limits and the time in the same way, whether
+or not it's a method. The rules are in ledger.stet, which only proofs read. The `never uses` claims in
+quarantine.stet and the limits in package.stet keep other code from going around it.
+
+### Where the proofs stop
+- They follow one quarantine from `new` until it's dropped. Dropping it, or calling `new` over it,
+  forgets its granules without releasing them.
+- They wouldn't notice a new function that was given two quarantines and put one in the other's place.
+  There's none, and test/release.sh fails if another call that can change a quarantine is added.
+- They're about the Stet source. The compiler, the C that it generates and Stet's standard library are
+  trusted, and so is your counter: one that jumps ahead makes granules old sooner.
 
 ## What's checked at run time
 Each tick reading is checked against that quarantine's last one. A lower one aborts the process, with a
@@ -92,5 +111,9 @@ message that names `Ticks.now`.
 
 ## What's only tested
 The C programs in hosts/c/ test the built library with bursts of two million frees, budget changes,
-double frees, ticks that go backwards, and threads that share a lock. They also test that it leaves
-malloc alone when it's given other memory, and that its records don't leak or grow under a steady load.
+double frees, ticks that go backwards, a failing `getentropy`, and threads that share a lock. They also
+test that it leaves malloc alone when it's given other memory, and that its records don't leak or grow
+under a steady load.
+
+test/release.sh runs the commands and the example above, and checks that quarantine.h lists its claims as
+proved. test/refused.sh makes edits that break the rules, and checks that each is refused.

@@ -24,6 +24,16 @@ cc -O2 -Wall -Wextra -Werror -iquote $out $out/example.c $out/quarantine_rt.c $o
 $out/example > $out/example.txt
 diff $out/example.expected $out/example.txt
 
+# The process's malloc is often a shared object. This one is compiled by README.md's command, and mustn't
+# be called from inside the library, even in a program that loads many plugins with thread-local data.
+grep '^cc ' $out/commands.sh |
+  sed "s#hosts/c/demo.c#-Wall -Wextra -Werror -fPIC -shared hosts/c/process_malloc.c#; s#/demo\$#/malloc.so#" | sh -e
+cc -fno-builtin hosts/c/load_plugins.c -o $out/load_plugins
+echo '__thread int state;' | cc -fPIC -shared -x c - -o $out/plugin.so
+for n in $(seq 50); do cp $out/plugin.so "$out/plugin_$n.so"; done
+LD_PRELOAD=$out/malloc.so $out/load_plugins $out/plugin_*.so 2> $out/plugins.txt || echo "exit $?" >> $out/plugins.txt
+echo 'a free was rejected' | diff - $out/plugins.txt
+
 # The header gives each claim's verdict, and mustn't doubt what README.md calls proved. Stet lists a
 # `claim every method` there as not proved, even when it is, so state such a rule in ledger.stet.
 grep -o '^// Claims .*:$' $out/quarantine.h | sort -u > $out/verdicts.txt

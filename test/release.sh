@@ -24,10 +24,22 @@ cc -O2 -Wall -Wextra -Werror -iquote $out $out/example.c $out/quarantine_rt.c $o
 $out/example > $out/example.txt
 diff $out/example.expected $out/example.txt
 
-# The process's malloc is often a shared object. This one is compiled by README.md's command, and mustn't
-# be called from inside the library, even in a program that loads many plugins with thread-local data.
-grep '^cc ' $out/commands.sh |
-  sed "s#hosts/c/demo.c#-Wall -Wextra -Werror -fPIC -shared hosts/c/process_malloc.c#; s#/demo\$#/malloc.so#" | sh -e
+# The process's malloc is often a shared object. This makes one from a C file, by README.md's command.
+compile_shared() {
+  grep '^cc ' $out/commands.sh |
+    sed "s#hosts/c/demo.c#-Wall -Wextra -Werror -fPIC -shared $1#; s#/demo\$#/$2#" | sh -e
+}
+
+# quarantine_use_allocator replaces the first four of these, as own_memory.c tests. The rest never
+# allocate. Any other function that the library called might come back into the allocator.
+may_call='malloc|calloc|realloc|free|abort|getentropy|memcpy|memmove|memset|writev|__stack_chk_fail'
+echo 'unsigned long quarantine_Ticks_now(unsigned long previous) { return previous; }' > $out/ticks.c
+compile_shared $out/ticks.c alone.so
+nm -Du $out/alone.so > $out/imports.txt
+if grep ' U ' $out/imports.txt | grep -Ev " U ($may_call)(@|\$)"; then echo 'That may allocate.' && exit 1; fi
+
+# The loader allocates for thread-local data once a program has loaded enough plugins that have some.
+compile_shared hosts/c/process_malloc.c malloc.so
 cc -fno-builtin hosts/c/load_plugins.c -o $out/load_plugins
 echo '__thread int state;' | cc -fPIC -shared -x c - -o $out/plugin.so
 for n in $(seq 50); do cp $out/plugin.so "$out/plugin_$n.so"; done

@@ -8,7 +8,7 @@ This builds the library, and runs hosts/c/demo.c, a toy tagging allocator:
 
 ```sh
 stet release quarantine.stet --lib c -o out
-cc -O2 -iquote out hosts/c/demo.c out/quarantine_rt.c out/libquarantine.a -pthread -o out/demo
+cc -O2 -ftls-model=initial-exec -iquote out hosts/c/demo.c out/quarantine_rt.c out/libquarantine.a -pthread -o out/demo
 out/demo
 ```
 
@@ -71,6 +71,9 @@ The allocator has to:
 - **Give the library other memory, if the allocator is the process's malloc.** The library never touches
   a granule. It keeps its records in memory from malloc, unless you first call `quarantine_use_allocator`,
   as hosts/c/own_memory.c does. If that memory runs out, the process aborts.
+- **Compile quarantine_rt.c with `-ftls-model=initial-exec`,** as above, if that malloc is a shared object.
+  Otherwise the loader may call malloc from inside `hold` or `release`, which deadlocks on your lock.
+  hosts/c/process_malloc.c is such an allocator.
 - **Allow `getentropy`,** if the process is sandboxed. The library seeds its hashes with it, once a few
   granules are held, and the process aborts if it fails.
 
@@ -116,4 +119,6 @@ test that it leaves malloc alone when it's given other memory, and that its reco
 under a steady load.
 
 test/release.sh runs the commands and the example above, and checks that quarantine.h lists its claims as
-proved. test/refused.sh makes edits that break the rules, and checks that each is refused.
+proved. It also preloads the library as part of a program's malloc, on glibc, and checks that it imports
+nothing else that may allocate. test/refused.sh makes edits that break the rules, and checks that each is
+refused.

@@ -20,3 +20,6 @@ dist/tests
 
 compile own_memory -Wl,--wrap=malloc,--wrap=calloc,--wrap=realloc,--wrap=free
 dist/own_memory
+
+compile record_size -DBYTES_EACH="$(sed -n 's/^The records take .* \([0-9]*\) bytes for each .*/\1/p' README.md)"
+dist/record_size

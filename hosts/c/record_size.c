@@ -58,7 +58,25 @@ static void test_one_burst(size_t count) {
   quarantine_drop_Quarantine(&quarantine);
 }
 
+// The limit follows the most granules held so far, so this tries every count. The releases in between
+// make the queue wrap around, and leave gaps in the map.
+static void test_every_count(int releases_between) {
+  quarantine_Quarantine_new(0, 0, &quarantine);
+  for (size_t count = 1; count <= 300000; count++) {
+    allowed_bytes = (count < 2 ? 2 : count) * BYTES_EACH;
+    hold_another();
+    for (int i = 0; i < releases_between; i++) {
+      if (!quarantine_Quarantine_release(&quarantine).is_some) abort();
+      hold_another();
+    }
+  }
+  quarantine_drop_Quarantine(&quarantine);
+}
+
 int main(void) {
   quarantine_use_allocator(&limited);
   test_one_burst(10000);
+  test_every_count(0);
+  test_every_count(1);
+  test_every_count(7);
 }

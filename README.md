@@ -77,9 +77,13 @@ The allocator has to:
 - **Allow `getentropy`,** if the process is sandboxed. The library seeds its hashes with it, once a few
   granules are held, and the process aborts if it fails.
 
-The records take 60 to 85 bytes for each granule at the peak, which the budget doesn't count, and they
-don't shrink. A free and its release together took about 60 ns with a thousand granules held, and 300 ns
-with ten million. A free that makes the records grow takes time in proportion to their size.
+The records take up to 165 bytes for each granule at the peak, so set aside that much, and more for your
+allocator's rounding and gaps. The first granule counts as two. The budget doesn't include the records, and
+they don't shrink.
+
+A free and its release together took about 60 ns with a thousand granules held, and 300 ns with ten
+million. A free that makes the records grow takes time in proportion to their size, which was a third of a
+second on the way to ten million.
 
 ## What's proved
 These hold for any calls, as long as C keeps to the rules above and those at the top of quarantine.h.
@@ -115,8 +119,8 @@ message that names `Ticks.now`.
 ## What's only tested
 The C programs in hosts/c/ test the built library with bursts of two million frees, budget changes,
 double frees, ticks that go backwards, a failing `getentropy`, and threads that share a lock. They also
-test that it leaves malloc alone when it's given other memory, and that its records don't leak or grow
-under a steady load.
+test that it leaves malloc alone when it's given other memory, and that its records fit in the memory
+given above, and don't leak or grow under a steady load.
 
 test/release.sh runs the commands and the example above, and checks that quarantine.h lists its claims as
 proved. It also preloads the library as part of a program's malloc, on glibc, and checks that it imports

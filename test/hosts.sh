@@ -15,6 +15,9 @@ compile demo
 dist/demo > dist/demo.txt
 diff hosts/c/demo.expected dist/demo.txt
 
+compile demo_tests
+dist/demo_tests > /dev/null
+
 compile tests -Wl,--wrap=getentropy
 dist/tests
 

@@ -113,4 +113,5 @@ int main(void) {
   deallocate(burst[0]);
 
   quarantine_drop_Quarantine(&quarantine);
+  return 0;
 }

@@ -1,7 +1,8 @@
 # quarantine
 A library for a C allocator, which holds freed granules back from reuse so that a dangling pointer is
 caught instead of aliasing a new allocation. Granules are released oldest first, and only when the
-bytes held exceed a budget and the oldest has reached a minimum age. A double free is rejected.
+bytes held exceed a budget and the oldest has reached a minimum age. A second free of a held granule
+is rejected.
 
 ## Using it
 This builds the library, and runs hosts/c/demo.c, a toy tagging allocator:
@@ -65,6 +66,8 @@ double free
 
 The allocator has to:
 - **Pass addresses without tag bits.** A granule is known by its address alone.
+- **Catch other bad frees itself.** The library accepts an address inside a held granule, and one that it
+  has already released. Either would come back from `release` to be reused a second time.
 - **Lock around every call,** if several threads share a quarantine.
 - **Return from the tick callback, and not call the library from it.** The proofs of `hold` and `release`
   assume both, which is why quarantine.h calls them qualified.
@@ -120,7 +123,8 @@ message that names `Ticks.now`.
 The C programs in hosts/c/ test the built library with bursts of two million frees, budget changes,
 double frees, ticks that go backwards, a failing `getentropy`, and threads that share a lock. They also
 test that it leaves malloc alone when it's given other memory, and that its records fit in the memory
-given above, and don't leak or grow under a steady load.
+given above, and don't leak or grow under a steady load. The demo's
+allocator is tested with random frees, both good and bad.
 
 test/release.sh runs the commands and the example above, and checks that quarantine.h lists its claims as
 proved. It also preloads the library as part of a program's malloc, on glibc, and checks that it imports

@@ -26,6 +26,8 @@ uint64_t quarantine_Ticks_now(uint64_t previous) {
 
 static size_t slot_of(uintptr_t address) { return (address - (uintptr_t)arena) / GRANULE_SIZE; }
 
+static bool is_held(Pointer pointer) { return quarantine_Quarantine_find(&quarantine, pointer.address).is_some; }
+
 static void start_allocator(uint64_t budget, uint64_t min_age) {
   quarantine_Quarantine_new(budget, min_age, &quarantine);
   for (size_t slot = GRANULE_COUNT; slot > 0; slot--) free_list[free_count++] = slot - 1;
@@ -53,9 +55,15 @@ static Pointer allocate(void) {
 static void deallocate(Pointer pointer) {
   size_t slot = slot_of(pointer.address);
 
-  // The quarantine forgets a granule that it has released, so from then on only the tag catches a free.
+  // The quarantine forgets a granule that it has released, so from then on the allocator has to catch a free.
   if (pointer.tag != tags[slot]) {
     printf("  caught: free of granule %zu with a stale tag\n", slot);
+    return;
+  }
+
+  // Tags wrap around, so a stale one may match. Holding a free granule would put it on the free list twice.
+  if (!is_live[slot] && !is_held(pointer)) {
+    printf("  caught: free of granule %zu, which is on the free list\n", slot);
     return;
   }
 
@@ -75,8 +83,7 @@ static void store(Pointer pointer, char byte) {
   if (is_live[slot] && pointer.tag == tags[slot]) {
     arena[slot][0] = byte;
   } else {
-    bool is_held = quarantine_Quarantine_find(&quarantine, pointer.address).is_some;
-    printf("  caught: use of granule %zu, which is %s\n", slot, is_held ? "in quarantine" : "retagged");
+    printf("  caught: use of granule %zu, which is %s\n", slot, is_held(pointer) ? "in quarantine" : "retagged");
   }
 }
 

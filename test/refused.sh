@@ -94,6 +94,20 @@ export fn trim(edit q: Quarantine) { while q.release() is not none {} }
 END
 unproved "Quarantine.release, which nobody may use"
 
+add "Holding a granule that C never freed" <<'END'
+export fn pad(edit q: Quarantine) { q.hold(Granule { address: 16, size: 4096, tag: 0 }) catch _ {} }
+END
+unproved "Quarantine.hold, which nobody may use"
+
+add "Dating a free by an old reading" <<'END'
+type LastReading {}
+LastReading is Ticks { fn now(self, previous: u64) -> u64 { previous } }
+export fn hold_quickly(edit q: Quarantine, granule: Granule) fails Rejection {
+  with Ticks = LastReading {} { q.hold(granule) }
+}
+END
+unproved "Quarantine.hold, which nobody may use"
+
 add "Lowering the budget unasked" <<'END'
 export fn squeeze(edit q: Quarantine) { q.set_budget(0) }
 END

@@ -2,7 +2,8 @@ stet 55
 
 limits
   // Only C calls these. Otherwise a new function could replace a quarantine with an empty one, lower
-  // the budget unasked, or release a granule and not hand it back.
+  // the budget unasked, make up a free or its tick, or release a granule and not hand it back.
   nobody may use quarantine.Quarantine.new
   nobody may use quarantine.Quarantine.set_budget
+  nobody may use quarantine.Quarantine.hold
   nobody may use quarantine.Quarantine.release

@@ -4,12 +4,21 @@
 - **Is a free that overlaps a held granule a double free?** Today a granule is known by its address
   alone. A second free of that address is rejected whatever its size and tag, and any other address
   is accepted, even one inside a held granule. The allocator has to check that a pointer is the start
-  of a granule, and strip any tag bits from it.
+  of a granule, and strip any tag bits from it. Rejecting overlaps would need a sorted map.
 - **What should a tick reading that goes backwards do?** The spec says that it never happens. Today it
   stops the call, which aborts the process, since no age could be trusted after it. A counter that
-  wraps around counts as going backwards.
+  wraps around counts as going backwards. The alternative is to keep the last reading and carry on.
 - **May the hardened runtime forbid `getentropy`?** Stet's Map seeds its hashes with it, so today a
-  sandbox that denies it aborts the process on an early free.
+  sandbox that denies it aborts the process on an early free. A sorted map has no hashes to seed.
+- **Should the records have a limit, and may a free abort for lack of them?** Today the budget counts
+  only the granules' sizes, so those of size 0 never exceed it: ten million took 912 MB of records under a
+  budget of 4 KB. If the records can't grow, `hold` aborts the process. The alternative is a capacity
+  that's set by `new`, with a rejection when it's full. That would also end the pauses while they grow.
+- **May an allocator empty the quarantine, as when it runs out of memory?** Today it can't, since the spec
+  allows no early release. A budget of 0 still keeps young granules, and any of size 0 that were freed last.
+  Dropping the quarantine forgets its granules, and doesn't hand them back.
+- **Is there a largest granule?** Today any size is believed while the total fits in 2^63 - 1. So one corrupt
+  size, such as a terabyte, exceeds the budget, and every earlier granule is released at its minimum age.
 
 ## Rules that must always hold
 1. A granule is released only when the bytes held exceed the budget and it has reached the minimum age.
@@ -17,8 +26,10 @@
 3. A second free of a held granule is rejected, and leaves the quarantine unchanged.
 4. The bytes held always equal the sum of the held granules' sizes.
 5. No granule is lost or released twice: it stays held until it's due, and then comes back as it was freed.
+   Nothing is held or released that the allocator didn't free.
 6. No tick reading is lower than the one before.
 7. Only the caller changes the budget, and the minimum age is fixed when the quarantine is made.
+8. Once it has been given other memory, the library never calls malloc, even by way of the loader.
 
 ## Other rules
 - A granule of size 0 is held like any other, and so is one at address 0.

@@ -123,8 +123,8 @@ message that names `Ticks.now`.
 The C programs in hosts/c/ test the built library with bursts of two million frees, budget changes,
 double frees, ticks that go backwards, a failing `getentropy`, and threads that share a lock. They also
 test that it leaves malloc alone when it's given other memory, and that its records fit in the memory
-given above, and don't leak or grow under a steady load. The demo's
-allocator is tested with random frees, both good and bad.
+given above, and don't leak or grow under a steady load. The demo's allocator is tested with random frees,
+both good and bad.
 
 test/release.sh runs the commands and the example above, and checks that quarantine.h lists its claims as
 proved. It also preloads the library as part of a program's malloc, on glibc, and checks that it imports

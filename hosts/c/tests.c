@@ -43,6 +43,13 @@ static void hold_range(uint64_t from, uint64_t to) {
   for (uint64_t n = from; n < to; n++) EXPECT(hold(nth_granule(n)).kind == quarantine_NothingOrRejection_ok);
 }
 
+static void expect_double_free(quarantine_Granule granule, quarantine_Granule first) {
+  quarantine_NothingOrRejection result = hold(granule);
+  EXPECT(result.kind == quarantine_NothingOrRejection_failed);
+  EXPECT(result.failed.kind == quarantine_Rejection_double_free);
+  EXPECT(is_same(result.failed.double_free, first));
+}
+
 // Expects exactly these granules to be due, in order.
 static void expect_released(uint64_t from, uint64_t to) {
   for (uint64_t n = from; n < to; n++) {
@@ -93,10 +100,7 @@ static void test_double_free(void) {
   hold_range(0, 101);
   ticks = 9;
   quarantine_Granule again = {.address = nth_granule(0).address, .size = 4096, .tag = 7};
-  quarantine_NothingOrRejection result = hold(again);
-  EXPECT(result.kind == quarantine_NothingOrRejection_failed);
-  EXPECT(result.failed.kind == quarantine_Rejection_double_free);
-  EXPECT(is_same(result.failed.double_free, nth_granule(0)));
+  expect_double_free(again, nth_granule(0));
   EXPECT(bytes_held() == 101 * 16);
 
   // The granule has kept its age, its place in line, its size and its tag.
@@ -146,22 +150,31 @@ static void test_ticks_going_backwards(void) {
   expect_abort(release_one, "Ticks.now");
 }
 
-static bool is_entropy_denied;
-int __real_getentropy(void *buffer, size_t size);
-
+// Every test runs as if in a sandbox that forbids this call.
 int __wrap_getentropy(void *buffer, size_t size) {
-  if (!is_entropy_denied) return __real_getentropy(buffer, size);
+  (void)buffer, (void)size;
   errno = EPERM;
   return -1;
 }
 
-static void hold_in_a_sandbox(void) {
-  is_entropy_denied = true;
-  hold_range(0, 100);
-}
+static void test_no_random_bytes(void) {
+  quarantine_drop_Quarantine(&quarantine);
+  quarantine_Quarantine_new(0, 0, &quarantine);
+  quarantine_Granule granules[1000];
+  for (int n = 0; n < 1000; n++) {
+    granules[n] = (quarantine_Granule){.address = 0x1000 + n * 16, .size = 16, .tag = 1};
+    EXPECT(hold(granules[n]).kind == quarantine_NothingOrRejection_ok);
+  }
 
-// The process seeds its hashes once, so this has to be the first test.
-static void test_no_random_bytes(void) { expect_abort(hold_in_a_sandbox, "Entropy"); }
+  expect_double_free(granules[0], granules[0]);
+  for (int n = 0; n < 1000; n++) {
+    quarantine_GranuleOrNone found = quarantine_Quarantine_find(&quarantine, granules[n].address);
+    EXPECT(found.is_some && is_same(found.value, granules[n]));
+    quarantine_GranuleOrNone released = quarantine_Quarantine_release(&quarantine);
+    EXPECT(released.is_some && is_same(released.value, granules[n]));
+  }
+  EXPECT(!quarantine_Quarantine_release(&quarantine).is_some);
+}
 
 enum { THREADS = 4, CONTESTED = 50000 };
 static pthread_mutex_t lock = PTHREAD_MUTEX_INITIALIZER;

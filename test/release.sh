@@ -31,12 +31,15 @@ compile_shared() {
 }
 
 # quarantine_use_allocator replaces the first four of these, as own_memory.c tests. The rest never
-# allocate. Any other function that the library called might come back into the allocator.
-may_call='malloc|calloc|realloc|free|abort|getentropy|memcpy|memmove|memset|writev|__stack_chk_fail'
+# allocate, and only a call that aborts uses abort or writev. Any other function that the library called
+# might come back into the allocator, or be one that a sandbox forbids.
+may_call='malloc|calloc|realloc|free|abort|memcpy|memmove|memset|writev|__stack_chk_fail'
 echo 'unsigned long quarantine_Ticks_now(unsigned long previous) { return previous; }' > $out/ticks.c
 compile_shared $out/ticks.c alone.so
 nm -Du $out/alone.so > $out/imports.txt
-if grep ' U ' $out/imports.txt | grep -Ev " U ($may_call)(@|\$)"; then echo 'That may allocate.' && exit 1; fi
+if grep ' U ' $out/imports.txt | grep -Ev " U ($may_call)(@|\$)"; then
+  echo 'That may allocate, or be forbidden.' && exit 1
+fi
 
 # The loader allocates for thread-local data once a program has loaded enough plugins that have some.
 compile_shared hosts/c/process_malloc.c malloc.so

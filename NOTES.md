@@ -8,8 +8,6 @@
 - **What should a tick reading that goes backwards do?** The spec says that it never happens. Today it
   stops the call, which aborts the process, since no age could be trusted after it. A counter that
   wraps around counts as going backwards. The alternative is to keep the last reading and carry on.
-- **May the hardened runtime forbid `getentropy`?** Stet's Map seeds its hashes with it, so today a
-  sandbox that denies it aborts the process on an early free. A sorted map has no hashes to seed.
 - **Should the records have a limit, and may a free abort for lack of them?** Today the budget counts
   only the granules' sizes, so those of size 0 never exceed it: ten million took 912 MB of records under a
   budget of 4 KB. If the records can't grow, `hold` aborts the process. The alternative is a capacity
@@ -30,6 +28,7 @@
 6. No tick reading is lower than the one before.
 7. Only the caller changes the budget, and the minimum age is fixed when the quarantine is made.
 8. Once it has been given other memory, the library never calls malloc, even by way of the loader.
+9. Every call gives its usual answer where `getentropy` is forbidden. So the library uses no Map or Set.
 
 ## Other rules
 - A granule of size 0 is held like any other, and so is one at address 0.

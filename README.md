@@ -77,8 +77,9 @@ The allocator has to:
 - **Compile quarantine_rt.c with `-ftls-model=initial-exec`,** as above, if that malloc is a shared object.
   Otherwise the loader may call malloc from inside `hold` or `release`, which deadlocks on your lock.
   hosts/c/process_malloc.c is such an allocator.
-- **Allow `getentropy`,** if the process is sandboxed. The library seeds its hashes with it, once a few
-  granules are held, and the process aborts if it fails.
+
+The library needs no random bytes, so a sandbox may forbid `getentropy`. It only asks the system for memory,
+and to report an abort.
 
 The records take up to 165 bytes for each granule at the peak, so set aside that much, and more for your
 allocator's rounding and gaps. The first granule counts as two. The budget doesn't include the records, and
@@ -100,8 +101,7 @@ These hold for any calls, as long as C keeps to the rules above and those at the
 - The budget changes only when you call `set_budget`, and the minimum age never does.
 - Ages come only from the tick callback, which is read once for each accepted free, and once for each
   `release` that finds the budget exceeded.
-- `hold` and `release` always end. No call panics, unless the ticks go backwards, memory runs out or
-  `getentropy` fails.
+- `hold` and `release` always end. No call panics, unless the ticks go backwards or memory runs out.
 
 A function that's added later has to keep the granules, the limits and the time in the same way, whether
 or not it's a method. The rules are in ledger.stet, which only proofs read. The `never uses` claims in
@@ -121,12 +121,12 @@ message that names `Ticks.now`.
 
 ## What's only tested
 The C programs in hosts/c/ test the built library with bursts of two million frees, budget changes,
-double frees, ticks that go backwards, a failing `getentropy`, and threads that share a lock. They also
+double frees, ticks that go backwards and threads that share a lock, all with `getentropy` failing. They also
 test that it leaves malloc alone when it's given other memory, and that its records fit in the memory
 given above, and don't leak or grow under a steady load. The demo's allocator is tested with random frees,
 both good and bad.
 
 test/release.sh runs the commands and the example above, and checks that quarantine.h lists its claims as
 proved. It also preloads the library as part of a program's malloc, on glibc, and checks that it imports
-nothing else that may allocate. test/refused.sh makes edits that break the rules, and checks that each is
-refused.
+nothing else that may allocate, or that a sandbox may forbid. test/refused.sh makes edits that break the
+rules, and checks that each is refused.

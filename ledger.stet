@@ -28,6 +28,10 @@ pub fn Ledger.new(budget: u64, min_age: u64) -> Ledger {
   }
 }
 
+pub spec fn Ledger.has(self, granule: Granule) -> Bool {
+  any free in @held { free.granule == granule }
+}
+
 pub spec fn Ledger.bytes(self) -> Int { @held.sum(free => free.granule.size) }
 
 pub fn Ledger.note_budget(edit self, budget: u64) { @budget = proof_only(budget) }

@@ -1,7 +1,7 @@
 // Holds an allocator's freed granules back from reuse, so that a dangling pointer is caught instead
 // of aliasing a new allocation.
 
-import maps
+import ./address_map { AddressMap }
 import ./ledger { Ledger }
 
 // A panic would abort the allocator's process.
@@ -44,9 +44,6 @@ claim max_bytes == 9_223_372_036_854_775_807
 
 type ByteCount = u64 where it <= max_bytes
 
-// What's kept under a held granule's address.
-data Contents { size: ByteCount, tag: u64 }
-
 // A held granule's place in line.
 data Arrival { address: u64, freed_at: u64 }
 
@@ -54,8 +51,8 @@ data Arrival { address: u64, freed_at: u64 }
 pub type Quarantine {
   budget: u64,
   min_age: u64,
-  granules: Map<u64, Contents> = Map(),
-  // The oldest is first. A Map can't keep this order, since a removal moves its last entry.
+  granules: AddressMap = AddressMap.new(),
+  // The oldest is first.
   queue: Deque<Arrival> = Deque(),
   total: ByteCount = 0,
   last_reading: u64 = 0,
@@ -68,16 +65,17 @@ pub type Quarantine {
   claim @queue.size == @ledger.held.size
   claim every i, free in @ledger.held {
     @queue[i] == Arrival { address: free.granule.address, freed_at: free.tick }
-      and @granules.has(free.granule.address)
-      and @granules[free.granule.address].size == free.granule.size
-      and @granules[free.granule.address].tag == free.granule.tag
+      and @granules.has(free.granule)
+  }
+  claim every granule: Granule {
+    if @granules.has(granule) { @ledger.has(granule) }
   }
   // The bytes held are the sum of the held granules' sizes.
-  claim @total == maps.sum(@granules, contents => Int(contents.size))
+  claim @total == @granules.bytes()
   claim @total == @ledger.bytes()
   // Each held granule is in the queue exactly once, and nothing else is.
-  claim every arrival in @queue { @granules.has(arrival.address) }
-  claim @queue.size == @granules.size
+  claim every arrival in @queue { @granules.get(arrival.address) is not none }
+  claim @queue.size == @granules.count()
   claim every i in 0..@queue.size {
     every j in i + 1..@queue.size { @queue[i].address != @queue[j].address }
   }
@@ -98,29 +96,26 @@ export fn Quarantine.new(budget: u64, min_age: u64) -> Quarantine {
 
 // Returns the sum of the held granules' sizes.
 export fn Quarantine.bytes_held(self) -> u64 {
-  claim result == maps.sum(@granules, contents => Int(contents.size))
+  claim result == @granules.bytes()
 
   @total
 }
 
 // Returns how many granules are held.
 export fn Quarantine.count(self) -> Int {
-  claim result == @queue.size
+  claim result == @granules.count()
 
-  @granules.size
+  @queue.size
 }
 
 // Returns the held granule that starts at this address, if there is one.
 export fn Quarantine.find(self, address: u64) -> Granule? {
-  claim (result is not none) == @granules.has(address)
-  claim if result is some(granule) {
-    granule.address == address
-      and granule.size == @granules[address].size
-      and granule.tag == @granules[address].tag
+  claim if result is some(granule) { @ledger.has(granule) and granule.address == address }
+  claim every free in @ledger.held {
+    if free.granule.address == address { result == free.granule }
   }
 
-  contents = try @granules.get(address)
-  Granule { address, size: contents.size, tag: contents.tag }
+  @granules.get(address)
 }
 
 // Changes the budget. This releases nothing by itself, and a lower budget doesn't shorten the
@@ -164,7 +159,7 @@ export fn Quarantine.hold(edit self, granule: Granule) fails Rejection uses Tick
 
   freed_at = @read_ticks()
   @queue.push_back(Arrival { address: granule.address, freed_at })
-  @granules[granule.address] = Contents { size: granule.size, tag: granule.tag }
+  @granules.add(granule)
   @total += granule.size
   @ledger.note_free(granule)
 }
@@ -212,9 +207,8 @@ export fn Quarantine.release(edit self) -> Granule? uses Ticks {
     kept.address != oldest.address and oldest.freed_at <= kept.freed_at
   }
 
-  contents = @granules.swap_remove(oldest.address) else never
-  @total -= contents.size
-  granule = Granule { address: oldest.address, size: contents.size, tag: contents.tag }
+  granule = @granules.remove(oldest.address)
+  @total -= granule.size
   @ledger.note_release(granule)
   granule
 }

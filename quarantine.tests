@@ -26,7 +26,7 @@ fn release_all(edit quarantine: Quarantine) -> List<Granule> {
 data Stored {
   budget: u64,
   min_age: u64,
-  granules: Map<u64, Contents>,
+  granules: AddressMap,
   queue: Deque<Arrival>,
   total: u64,
   last_reading: u64,

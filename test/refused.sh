@@ -10,7 +10,7 @@ cd "$copy"
 
 start() {
   echo "$1"
-  for name in package.stet ledger.stet quarantine.stet README.md hosts test; do
+  for name in package.stet address_map.stet ledger.stet quarantine.stet README.md hosts test; do
     cp -R "$package/$name" .
   done
 }
@@ -48,7 +48,7 @@ unproved "Quarantine.hurry"
 
 add "Changing a held granule's tag" <<'END'
 export fn Quarantine.retag(edit self, address: u64, tag: u64) {
-  if edit @granules.get(address) is some(contents) { contents.tag = tag }
+  if @granules.get(address) is not none { @granules.add(Granule { ..@granules.remove(address), tag }) }
 }
 END
 unproved "Quarantine.retag"
@@ -66,7 +66,7 @@ unproved "Quarantine.jump"
 add "Emptying a quarantine's fields" <<'END'
 export fn flush(edit q: Quarantine) {
   q.queue = Deque()
-  q.granules = Map()
+  q.granules = AddressMap.new()
   q.total = 0
 }
 END

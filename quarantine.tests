@@ -53,6 +53,74 @@ test "a double free is rejected whatever its size and tag, and changes nothing" 
   expect stored(quarantine) == before
 }
 
+fn at(address: u64, size: u64, tag: u64) -> Granule { Granule { address, size, tag } }
+
+test "a free inside a held granule is a double free, until that's released" {
+  whole = at(0x1000, 64, 3)
+  inside = at(0x1010, 16, 5)
+  var quarantine = holding([whole])
+  expect quarantine.hold(inside) fails :double_free(whole)
+  expect quarantine.count() == 1 and quarantine.bytes_held() == 64
+  expect quarantine.find(0x1010) is none
+  expect release_all(edit quarantine) == [whole]
+  quarantine.hold(inside)
+}
+
+test "one shared byte is a double free, but granules that touch are held apart" {
+  middle = at(0x1000, 64, 3)
+  var quarantine = holding([middle])
+  for again in [at(0x0ff0, 17, 1), at(0x103f, 1, 1), at(0x0f00, 4096, 1)] {
+    expect quarantine.hold(again) fails :double_free(middle)
+  }
+
+  above = at(0x1040, 16, 1)
+  below = at(0x0ff0, 16, 2)
+  quarantine.hold(above)
+  quarantine.hold(below)
+  expect quarantine.bytes_held() == 96
+  expect release_all(edit quarantine) == [middle, above, below]
+}
+
+test "a free that overlaps several granules returns the lowest" {
+  high = at(0x3000, 16, 1)
+  low = at(0x2000, 16, 2)
+  var quarantine = holding([high, low])
+  expect quarantine.hold(at(0x1ff0, 8192, 9)) fails :double_free(low)
+  expect quarantine.hold(at(0x200f, 8192, 9)) fails :double_free(low)
+  expect quarantine.hold(at(0x2010, 8192, 9)) fails :double_free(high)
+}
+
+test "an empty granule covers the byte at its address, but adds nothing to the bytes held" {
+  whole = at(0x1000, 64, 3)
+  empty = at(0x2000, 0, 8)
+  var quarantine = holding([whole])
+  expect quarantine.hold(at(0x1020, 0, 1)) fails :double_free(whole)
+  quarantine.hold(at(0x1040, 0, 7))
+  quarantine.hold(empty)
+  expect quarantine.hold(at(0x1ff0, 17, 1)) fails :double_free(empty)
+  quarantine.hold(at(0x1ff0, 16, 1))
+  expect quarantine.count() == 4 and quarantine.bytes_held() == 80
+}
+
+test "a granule may end on the last address, but not run past it" {
+  last = at(0xffff_ffff_ffff_fff0, 16, 2)
+  var quarantine = holding([at(0, 16, 1)])
+  expect quarantine.hold(Granule { ..last, size: 17 }) fails :impossible_size
+  quarantine.hold(last)
+  expect quarantine.hold(at(0xffff_ffff_ffff_ffe0, 64, 4)) fails :double_free(last)
+  expect quarantine.bytes_held() == 32
+}
+
+test "a free that's rejected for the bytes it covers reads no tick, and changes nothing" {
+  var quarantine = holding([a, b])
+  before = stored(quarantine)
+  Ticks.count = 5
+  expect quarantine.hold(at(a.address + 1, 1, 9)) fails :double_free(a)
+  expect quarantine.hold(at(b.address - 1, 2, 9)) fails :double_free(b)
+  expect quarantine.hold(at(u64.max_value(), 2, 9)) fails :impossible_size
+  expect stored(quarantine) == before and Ticks.now.calls.size == 2
+}
+
 test "a size that would overflow the bytes held is rejected, and changes nothing" {
   var quarantine = holding([a])
   size = each(max_bytes - a.size + 1, u64.max_value())

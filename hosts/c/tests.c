@@ -109,6 +109,31 @@ static void test_double_free(void) {
   EXPECT(hold(again).kind == quarantine_NothingOrRejection_ok);
 }
 
+// This takes each n to a different multiple of 64, in no order. The first is at address 0.
+static quarantine_Granule scattered_granule(uint64_t n) {
+  uint64_t slot = n * 0x9e3779b97f4a7c15 % (1ull << 58);
+  return (quarantine_Granule){.address = (slot ^ slot >> 29) * 64, .size = 32, .tag = n};
+}
+
+// This takes about two seconds. If a free looked at every held granule, it would take many minutes.
+static void test_scattered_overlaps(void) {
+  enum { COUNT = 1000000 };
+  alarm(60);
+  for (uint64_t n = 0; n < COUNT; n++) EXPECT(hold(scattered_granule(n)).kind == quarantine_NothingOrRejection_ok);
+
+  ticks = 10;
+  quarantine_Quarantine_set_budget(&quarantine, 0);
+  for (uint64_t n = 0; n < COUNT; n++) {
+    quarantine_Granule held = scattered_granule(n);
+    expect_double_free((quarantine_Granule){.address = held.address + 31, .size = 2, .tag = 0}, held);
+    if (n > 0) expect_double_free((quarantine_Granule){.address = held.address - 1, .size = 2, .tag = 0}, held);
+    quarantine_GranuleOrNone released = quarantine_Quarantine_release(&quarantine);
+    EXPECT(released.is_some && is_same(released.value, held));
+  }
+  EXPECT(bytes_held() == 0);
+  alarm(0);
+}
+
 static void test_impossible_size(void) {
   quarantine_NothingOrRejection result = hold((quarantine_Granule){.address = 16, .size = UINT64_MAX, .tag = 0});
   EXPECT(result.kind == quarantine_NothingOrRejection_failed);
@@ -264,6 +289,7 @@ int main(void) {
     test_large_bursts,
     test_budget_changes,
     test_double_free,
+    test_scattered_overlaps,
     test_impossible_size,
     test_ticks_going_backwards,
     test_threads_freeing_the_same_granules,

@@ -9,6 +9,20 @@ import ./quarantine { Granule }
 
 pub data Free { granule: Granule, tick: u64 }
 
+// A granule of size 0 covers the byte at its address. These sums are exact, so nothing wraps round.
+spec fn covers(granule: Granule, byte: u64) -> Bool {
+  byte == granule.address or granule.address <= byte < granule.address + granule.size
+}
+
+pub spec fn share_a_byte(a: Granule, b: Granule) -> Bool {
+  covers(a, b.address) or covers(b, a.address)
+}
+
+// `share_a_byte` only looks at the first byte of each, and this shows that it misses none.
+pub proof fn any_shared_byte_counts(a: Granule, b: Granule) {
+  claim share_a_byte(a, b) == any byte: u64 { covers(a, byte) and covers(b, byte) }
+}
+
 // It's unique so that no code can keep an earlier ledger, or a blank one, and put that back.
 pub unique type Ledger {
   pub readonly budget: ProofOnly<u64>,
@@ -18,6 +32,10 @@ pub unique type Ledger {
   // The frees that have been accepted and not yet released, in the order that they were made.
   pub readonly held: ProofOnly<List<Free>>,
 }
+  // No byte belongs to two held granules, or two allocations would come to share it.
+  claim every j in 0..@held.size {
+    every i in 0..j { not share_a_byte(@held[i].granule, @held[j].granule) }
+  }
 
 pub fn Ledger.new(budget: u64, min_age: u64) -> Ledger {
   Ledger {
@@ -44,8 +62,9 @@ pub fn Ledger.note_reading(edit self, now: u64) {
 }
 
 pub fn Ledger.note_free(edit self, granule: Granule) {
-  // A granule is never held twice.
-  proved require every earlier in @held { earlier.granule.address != granule.address }
+  // No byte is held twice, and none is past the last address.
+  proved require every earlier in @held { not share_a_byte(earlier.granule, granule) }
+  proved require granule.address + granule.size <= 1 << 64
 
   @held = proof_only(@held + [Free { granule, tick: @now }])
 }

@@ -2,7 +2,7 @@
 // of aliasing a new allocation.
 
 import ./address_map { AddressMap }
-import ./ledger { Ledger }
+import ./ledger { Ledger, share_a_byte }
 
 // A panic would abort the allocator's process.
 must not panic
@@ -129,12 +129,19 @@ export fn Quarantine.set_budget(edit self, budget: u64) {
 
 // Takes in a granule that has just been freed. Call it on every free.
 export fn Quarantine.hold(edit self, granule: Granule) fails Rejection uses Ticks {
-  claim if (old self).find(granule.address) is some(first) {
-    fails Rejection.double_free(first)
-  } else if old @total + granule.size > max_bytes {
+  claim if any free in old @ledger.held { share_a_byte(free.granule, granule) } {
+    fails Rejection.double_free(_)
+  } else if old @total + granule.size > max_bytes or granule.address + granule.size > 1 << 64 {
     fails Rejection.impossible_size
   } else {
     succeeds and @find(granule.address) == granule
+  }
+
+  // A double free returns the lowest of the held granules that it shares a byte with.
+  claim if fails Rejection.double_free(first) {
+    @ledger.has(first) and share_a_byte(first, granule) and every free in @ledger.held {
+      if share_a_byte(free.granule, granule) { first.address <= free.granule.address }
+    }
   }
 
   claim if fails { identical(self, old self) and Ticks.now never called }

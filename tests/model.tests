@@ -1,4 +1,4 @@
-// Compares the library with a plain list that follows the words of SPEC.md.
+// Compares the library with a plain list that follows the words of SPEC.md and NOTES.md.
 import random
 import /quarantine { Granule, Quarantine, Ticks }
 
@@ -11,6 +11,16 @@ fn Model.bytes(self) -> i128 { @held.sum(freed => i128(freed.granule.size)) }
 
 fn Model.find(self, address: u64) -> Granule? {
   @held.first_where(freed => freed.granule.address == address)?.granule
+}
+
+fn last_byte(granule: Granule) -> i128 { i128(granule.address) + max(granule.size, 1) - 1 }
+
+fn Model.lowest_overlap(self, granule: Granule) -> Granule? {
+  overlaps = @held.map(freed => freed.granule).filter(held => {
+    held.address <= last_byte(granule) and granule.address <= last_byte(held)
+  })
+
+  overlaps.min_by(held => held.address)
 }
 
 fn Model.release(edit self, now: u64) -> Granule? {
@@ -28,9 +38,9 @@ FakeTicks is Ticks {
 with Ticks = FakeTicks {}
 
 fn free_in_both(edit real: Quarantine, edit model: Model, granule: Granule) {
-  if model.find(granule.address) is some(first) {
+  if model.lowest_overlap(granule) is some(first) {
     expect real.hold(granule) fails :double_free(first)
-  } else if model.bytes() + granule.size > Int.max_value() {
+  } else if model.bytes() + granule.size > Int.max_value() or last_byte(granule) > u64.max_value() {
     expect real.hold(granule) fails :impossible_size
   } else {
     real.hold(granule)
@@ -43,9 +53,10 @@ fn expect_same(real: Quarantine, model: Model) {
   expect model.held.all(freed => real.find(freed.granule.address) == freed.granule)
 }
 
-// The numbers are small so that addresses repeat, and sizes and ages often land on their limits.
+// The numbers are small so that granules overlap, and sizes and ages often land on their limits.
 type Small = u64 where it < 6
-type Step = free(Small, Small, u64) | release | wait(Small) | set_budget(Small)
+type Address = u64 where it < 16
+type Step = free(Address, Small, u64) | release | wait(Small) | set_budget(Small)
 
 test "any steps agree with the model" (budget: Small, min_age: Small, steps: List<Step>) {
   var real = Quarantine.new(budget, min_age), model = Model { budget, min_age }
@@ -109,7 +120,7 @@ test "bursts of frees and releases agree with the model" (seed: u64) {
   var rng = random.new(seed)
   for tag in u64(0)..20 {
     for _ in 0..rng.below(40) {
-      granule = Granule { address: u64(rng.below(200)), size: u64(rng.below(6)), tag }
+      granule = Granule { address: u64(rng.below(600)), size: u64(rng.below(6)), tag }
       free_in_both(edit real, edit model, granule)
     }
 

@@ -1,10 +1,6 @@
 # Notes
 
 ## Open questions
-- **Is a free that overlaps a held granule a double free?** Today a granule is known by its address
-  alone. A second free of that address is rejected whatever its size and tag, and any other address
-  is accepted, even one inside a held granule. The allocator has to check that a pointer is the start
-  of a granule, and strip any tag bits from it. Rejecting overlaps would need a sorted map.
 - **What should a tick reading that goes backwards do?** The spec says that it never happens. Today it
   stops the call, which aborts the process, since no age could be trusted after it. A counter that
   wraps around counts as going backwards. The alternative is to keep the last reading and carry on.
@@ -20,8 +16,9 @@
 
 ## Rules that must always hold
 1. A granule is released only when the bytes held exceed the budget and it has reached the minimum age.
-2. A granule is never released ahead of one that was freed before it, even in the same tick.
-3. A second free of a held granule is rejected, and leaves the quarantine unchanged.
+2. A granule is never released ahead of one that was freed before it, even in the same tick, and whatever
+   their addresses.
+3. A free that covers a byte of a held granule is rejected. Any rejected free leaves the quarantine unchanged.
 4. The bytes held always equal the sum of the held granules' sizes.
 5. No granule is lost or released twice: it stays held until it's due, and then comes back as it was freed.
    Nothing is held or released that the allocator didn't free.
@@ -29,9 +26,11 @@
 7. Only the caller changes the budget, and the minimum age is fixed when the quarantine is made.
 8. Once it has been given other memory, the library never calls malloc, even by way of the loader.
 9. Every call gives its usual answer where `getentropy` is forbidden. So the library uses no Map or Set.
+10. No byte belongs to two held granules, and a free that shares no byte with a held granule is never
+    called a double free.
 
 ## Other rules
 - A granule of size 0 is held like any other, and so is one at address 0.
 - A granule that has been released is forgotten, so its address can be freed again.
-- A free that would take the bytes held past 2^63 - 1 is rejected, and changes nothing. If it's also a
-  double free, it's reported as that.
+- A free never looks at every held granule. A million at scattered addresses, and their release, take a few
+  seconds at most.

@@ -1,8 +1,8 @@
 # quarantine
 A library for a C allocator, which holds freed granules back from reuse so that a dangling pointer is
 caught instead of aliasing a new allocation. Granules are released oldest first, and only when the
-bytes held exceed a budget and the oldest has reached a minimum age. A second free of a held granule
-is rejected.
+bytes held exceed a budget and the oldest has reached a minimum age. A free that covers any byte of a held
+granule is rejected.
 
 ## Using it
 This builds the library, and runs hosts/c/demo.c, a toy tagging allocator:
@@ -58,16 +58,24 @@ double free
 | `quarantine_Quarantine_…` | What it does |
 |-|-|
 | `new(budget, min_age, &q)` | Makes an empty quarantine. |
-| `hold(&q, &granule)` | Takes in a freed granule. For a double free, it returns the granule as it was first freed. |
+| `hold(&q, &granule)` | Takes in a freed granule. For a double free, it returns the held granule as it was first freed. |
 | `release(&q)` | Returns the oldest granule if it may be reused, and forgets it. |
 | `set_budget(&q, budget)` | Changes the budget for the calls that follow. |
 | `find(&q, address)` | Returns the held granule that starts at an address, as a fault report might need. |
 | `bytes_held(&q)`, `count(&q)` | Say how much is held. |
 
+A granule covers `size` bytes from its address upwards. One of size 0 covers the byte at its address, though
+it adds nothing to the bytes held. `hold` rejects two kinds of free, and then reads no tick and changes nothing:
+- **A double free** covers a byte of a held granule, whatever the tags. If it overlaps several, you get the
+  one with the lowest address. Granules that only touch don't overlap, and aren't merged.
+- **An impossible size** would run past the last address, 2^64 - 1, or take the bytes held past 2^63 - 1.
+  A free that's both is reported as a double free.
+
 The allocator has to:
-- **Pass addresses without tag bits.** A granule is known by its address alone.
-- **Catch other bad frees itself.** The library accepts an address inside a held granule, and one that it
-  has already released. Either would come back from `release` to be reused a second time.
+- **Pass addresses without tag bits.** The library would take them for part of the address, and miss a
+  double free.
+- **Catch a free of a granule that has been released.** The library has forgotten it, so it would come back
+  from `release` to be reused a second time.
 - **Lock around every call,** if several threads share a quarantine.
 - **Return from the tick callback, and not call the library from it.** The proofs of `hold` and `release`
   assume both, which is why quarantine.h calls them qualified.
@@ -95,8 +103,11 @@ These hold for any calls, as long as C keeps to the rules above and those at the
   reached the minimum age. It returns that one. Of those freed in one tick, the first freed is the oldest.
 - No other call lets a granule go, or changes its address, size, tag, age or place in line. So a granule
   comes back once, as it was freed.
-- A second free of a held granule is rejected, and leaves the quarantine unchanged. Any other free is
-  accepted, unless the bytes held would pass 2^63 - 1.
+- No byte belongs to two held granules. A free is called a double free exactly when it shares a byte with
+  a held granule, and it returns the lowest of those. Any other free is accepted, unless it would run past
+  the last address, or the bytes held would pass 2^63 - 1.
+- A rejected free leaves the quarantine unchanged.
+- `find` returns the held granule that starts at the address, and otherwise none.
 - The bytes held always equal the sum of the held granules' sizes.
 - The budget changes only when you call `set_budget`, and the minimum age never does.
 - Ages come only from the tick callback, which is read once for each accepted free, and once for each

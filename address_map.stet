@@ -73,6 +73,23 @@ pub fn AddressMap.get(self, address: u64) -> Granule? {
   if granule.address == address { granule } else { none }
 }
 
+// Returns the last granule that starts below an address, and the first that doesn't.
+pub fn AddressMap.neighbors(self, address: u64) -> (Granule?, Granule?) {
+  claim if result.0 is some(below) { @has(below) and below.address < address }
+  claim if result.1 is some(next) { @has(next) and next.address >= address }
+  claim every granule: Granule {
+    if @has(granule) {
+      (result.0 is some(below) and (granule == below or granule.address < below.address))
+        or (result.1 is some(next) and (granule == next or granule.address > next.address))
+    }
+  }
+
+  if @blocks.is_empty() { return (none, none) }
+  (b, i) = @locate(address)
+  below = if i == 0 and b > 0 { @blocks[b - 1].last() } else { @blocks[b].get(i - 1) }
+  (below, @blocks[b].get(i))
+}
+
 pub fn AddressMap.add(edit self, granule: Granule) {
   proved require every other: Granule {
     if @has(other) { other.address != granule.address }

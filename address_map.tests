@@ -60,6 +60,20 @@ test "blocks split and join, whatever the order of the edits" {
   expect map.blocks.is_empty()
 }
 
+test "each address has the right neighbors, even in other blocks" {
+  var map = AddressMap.new()
+  expect map.neighbors(0) == (none, none)
+
+  addresses = in_order(each(Order.all), 3 * full_block)
+  for address in addresses { map.add(granule_at(address)) }
+
+  for address in u64(0)..=u64(6 * full_block) {
+    below = addresses.filter(other => other < address).max()
+    next = addresses.filter(other => other >= address).min()
+    expect map.neighbors(address) == (below.map(granule_at), next.map(granule_at))
+  }
+}
+
 // Each round fills or thins out one stretch of addresses, so full blocks come to lie beside thin
 // ones.
 test "mixed edits agree with a set" (seed: u64) {

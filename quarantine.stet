@@ -27,13 +27,14 @@ pub port Ticks {
     guarded claim result >= previous
 }
 
-// A granule is known by its address, which mustn't include tag bits. The tag is only stored.
+// A granule covers `size` bytes from its address, which mustn't include tag bits. One of size 0
+// covers the byte at its address. The tag is only stored.
 pub data Granule { address: u64, size: u64, tag: u64 }
 
 pub type Rejection =
-  // A granule with this address is already held. This is the granule as it was first freed.
+  // It covers a byte of a held granule. This is the lowest such granule, as it was first freed.
   | double_free(Granule)
-  // The bytes held would be more than `max_bytes`, so the size can't be a real one.
+  // It would run past the last address, or the bytes held would be more than `max_bytes`.
   | impossible_size
 
 // The most bytes that can be held, which is C's PTRDIFF_MAX.
@@ -67,9 +68,7 @@ pub type Quarantine {
     @queue[i] == Arrival { address: free.granule.address, freed_at: free.tick }
       and @granules.has(free.granule)
   }
-  claim every granule: Granule {
-    if @granules.has(granule) { @ledger.has(granule) }
-  }
+  claim every granule: Granule { @granules.has(granule) == @ledger.has(granule) }
   // The bytes held are the sum of the held granules' sizes.
   claim @total == @granules.bytes()
   claim @total == @ledger.bytes()
@@ -161,8 +160,9 @@ export fn Quarantine.hold(edit self, granule: Granule) fails Rejection uses Tick
   claim Ticks.now.calls.size <= 1
   claim terminates
 
-  if @find(granule.address) is some(first) { fail :double_free(first) }
+  if @lowest_overlap(granule) is some(first) { fail :double_free(first) }
   if granule.size > max_bytes - @total { fail :impossible_size }
+  if granule.extent() - 1 > u64.max_value() - granule.address { fail :impossible_size }
 
   freed_at = @read_ticks()
   @queue.push_back(Arrival { address: granule.address, freed_at })
@@ -219,6 +219,25 @@ export fn Quarantine.release(edit self) -> Granule? uses Ticks {
   @ledger.note_release(granule)
   granule
 }
+
+// Returns the lowest held granule that shares a byte with this one. Held granules don't overlap
+// each other, so it can only be the nearest on one side of the address.
+fn Quarantine.lowest_overlap(self, granule: Granule) -> Granule? {
+  claim if result is some(first) { @ledger.has(first) and share_a_byte(first, granule) }
+  claim every free in @ledger.held {
+    if share_a_byte(free.granule, granule) {
+      result is some(first) and first.address <= free.granule.address
+    }
+  }
+
+  (below, next) = @granules.neighbors(granule.address)
+  if below is some(held) and granule.address - held.address < held.extent() { return held }
+  if next is some(held) and held.address - granule.address < granule.extent() { return held }
+  none
+}
+
+// Returns how many bytes the granule covers.
+fn Granule.extent(self) -> u64 { max(@size, 1) }
 
 fn Quarantine.read_ticks(edit self) -> u64 {
   // The time comes from the host, and never goes backwards.

@@ -139,6 +139,13 @@ unproved "must not panic"
 change "Ignoring a new budget" '/^  @budget = budget$/d; /@ledger.note_budget(budget)/d'
 unproved "this claim is false"
 
+change "Missing a granule that starts inside the free" '/if next is some(held)/s/< granule.extent()/== 0/'
+unproved "this claim is false"
+
+change "Letting a granule run past the last address" '/granule.extent() - 1 >/d
+  s/ or granule.address + granule.size > 1 << 64//'
+unproved "granule.address + granule.size <= 1 << 64"
+
 # These change release's claim along with its code, so that only the ledger can object.
 change "Releasing at the budget" 's/@total <= @budget/@total < @budget or OLD @total == 0/
   /claim/s/OLD/old/; s/OLD //'

@@ -106,6 +106,10 @@ static void test_double_free(void) {
   // The granule has kept its age, its place in line, its size and its tag.
   ticks = 10;
   expect_released(0, 1);
+
+  // Its own bytes can be freed again, but not those of the granules after it.
+  expect_double_free(again, nth_granule(1));
+  again.size = 16;
   EXPECT(hold(again).kind == quarantine_NothingOrRejection_ok);
 }
 

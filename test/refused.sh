@@ -87,7 +87,24 @@ unproved "claim never uses Ledger.new"
 add "Replacing a quarantine with one from C" <<'END'
 export fn Quarantine.restore(edit self, take other: Quarantine) { self = other }
 END
-refused_by "> quarantine_Quarantine_restore(" test/release.sh
+unproved "Quarantine.restore"
+
+add "Swapping two quarantines" <<'END'
+export fn Quarantine.trade(edit self, edit other: Quarantine) { swap(edit self, edit other) }
+END
+unproved "Quarantine.trade"
+
+add "Replacing a quarantine with one that has the same granules, but not its limits or its time" <<'END'
+export fn Quarantine.restore(edit self, take other: Quarantine) {
+  if other.queue == @queue and other.granules == @granules { self = other }
+}
+END
+unproved "Quarantine.restore"
+
+add "Replacing a quarantine with one from C, in a function that isn't a method" <<'END'
+export fn restore(edit q: Quarantine, take other: Quarantine) { q = other }
+END
+refused_by "> quarantine_restore(" test/release.sh
 
 add "Releasing granules without handing them back" <<'END'
 export fn trim(edit q: Quarantine) { while q.release() is not none {} }

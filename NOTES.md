@@ -21,7 +21,8 @@
 3. A free that covers a byte of a held granule is rejected. Any rejected free leaves the quarantine unchanged.
 4. The bytes held always equal the sum of the held granules' sizes.
 5. No granule is lost or released twice: it stays held until it's due, and then comes back as it was freed.
-   Nothing is held or released that the allocator didn't free.
+   Nothing is held or released that the allocator didn't free, and no call puts one quarantine in the place
+   of another.
 6. No tick reading is lower than the one before.
 7. Only the caller changes the budget, and the minimum age is fixed when the quarantine is made.
 8. Once it has been given other memory, the library never calls malloc, even by way of the loader.

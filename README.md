@@ -118,11 +118,16 @@ A function that's added later has to keep the granules, the limits and the time 
 or not it's a method. The rules are in ledger.stet, which only proofs read. The `never uses` claims in
 quarantine.stet and the limits in package.stet keep other code from going around it.
 
+Nor can a method put another quarantine in the place of `self`. **quarantine.h lists that one claim as not
+proved, but it is.** It's the one that begins `every method`. Stet proves such a claim for each method, and
+makes no release unless it can, but its C header doesn't show that verdict.
+
 ### Where the proofs stop
 - They follow one quarantine from `new` until it's dropped. Dropping it, or calling `new` over it,
   forgets its granules without releasing them.
-- They wouldn't notice a new function that was given two quarantines and put one in the other's place.
-  There's none, and test/release.sh fails if another call that can change a quarantine is added.
+- They wouldn't notice a new function that overwrote a quarantine other than its `self` with a second one,
+  as a function that isn't a method could. There's none, and test/release.sh fails if another call that can
+  change a quarantine is added.
 - They're about the Stet source. The compiler, the C that it generates and Stet's standard library are
   trusted, and so is your counter: one that jumps ahead makes granules old sooner.
 
@@ -137,7 +142,7 @@ test that it leaves malloc alone when it's given other memory, and that its reco
 given above, and don't leak or grow under a steady load. The demo's allocator is tested with random frees,
 both good and bad.
 
-test/release.sh runs the commands and the example above, and checks that quarantine.h lists its claims as
+test/release.sh runs the commands and the example above, and checks that quarantine.h lists all its other claims as
 proved. It also preloads the library as part of a program's malloc, on glibc, and checks that it imports
 nothing else that may allocate, or that a sandbox may forbid. test/refused.sh makes edits that break the
 rules, and checks that each is refused.

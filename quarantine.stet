@@ -83,6 +83,13 @@ pub type Quarantine {
     every j in i + 1..@queue.size { @queue[i].freed_at <= @queue[j].freed_at }
   }
   claim every arrival in @queue { arrival.freed_at <= @last_reading }
+  // No method puts another quarantine, with its own ledger, in this one's place. Only `hold` and
+  // `release` may read the ticks, and they claim just what they do to the granules and the time.
+  claim every method except [set_budget] {
+    @budget == old @budget
+      and @min_age == old @min_age
+      and if Ticks.now never called { identical(@ledger, old @ledger) }
+  }
 
 // Makes an empty quarantine. It releases nothing until it holds more than `budget` bytes, and no
 // granule until that has been held for `min_age` ticks.

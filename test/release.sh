@@ -50,9 +50,16 @@ LD_PRELOAD=$out/malloc.so $out/load_plugins $out/plugin_*.so 2> $out/plugins.txt
 echo 'a free was rejected' | diff - $out/plugins.txt
 
 # The header gives each claim's verdict, and mustn't doubt what README.md calls proved. Stet lists a
-# `claim every method` there as not proved, even when it is, so state such a rule in ledger.stet.
-grep -o '^// Claims .*:$' $out/quarantine.h | sort -u > $out/verdicts.txt
-echo '// Claims proved about the Stet source:' | diff - $out/verdicts.txt
+# `claim every method` there as not proved, even when it is. The owner accepts that for this one alone,
+# so state any other such rule in ledger.stet.
+awk '/^\/\/ Claims .*:$/ { heading = $0; next }
+  !/^\/\/ - / { heading = "" }
+  heading && heading != "// Claims proved about the Stet source:" { print heading; print }' $out/quarantine.h |
+  sed 's/ (author.s comment: .*//' > $out/doubted.txt
+diff - $out/doubted.txt <<'END'
+// Claims stated in the Stet source, and not proved:
+// - `every method except [set_budget] { @budget == old @budget and @min_age == old @min_age and if Ticks.now never called { identical(@ledger, old @ledger) } }`
+END
 
 # These two limits are the ones that README.md gives for the tick callback.
 sed -n '/^\/\/ Limits of those proofs:$/,/^[^/]/p' $out/quarantine.h | grep '^// -' | sort -u > $out/limits.txt
@@ -61,9 +68,9 @@ diff - $out/limits.txt <<'END'
 // - A claim's proof is qualified: if the code that its host hands over keeps to it.
 END
 
-# The proofs follow each quarantine, so they wouldn't notice a call that put a second one in the place
-# of the first. These are the only calls that can change one. Before you add to them, make sure that
-# the new call can't get hold of a second.
+# The proofs stop a method from putting a second quarantine in the place of `self`, but they wouldn't
+# notice any other function that did so. These are the only calls that can change one. Before you add
+# to them, make sure that the new call can't get hold of a second.
 sed 's/const quarantine_Quarantine \*//g' $out/quarantine.h |
   sed -En 's/^[^/#(]*[ *](quarantine_[A-Za-z0-9_]+\(.*quarantine_Quarantine.*\));$/\1/p' > $out/edits.txt
 diff - $out/edits.txt <<'END'

@@ -89,13 +89,21 @@ The allocator has to:
 The library needs no random bytes, so a sandbox may forbid `getentropy`. It only asks the system for memory,
 and to report an abort.
 
-The records take up to 165 bytes for each granule at the peak, so set aside that much, and more for your
-allocator's rounding and gaps. The first granule counts as two. The budget doesn't include the records, and
-they don't shrink.
+### Memory and time
+The records take up to 150 bytes for each granule at the peak, so set aside that much, and more for your
+allocator's rounding and gaps. The first granule counts as two. The budget doesn't include the records.
+`release` gives some of their memory back, and never asks for more.
 
-A free and its release together took about 60 ns with a thousand granules held, and 300 ns with ten
-million. A free that makes the records grow takes time in proportion to their size, which was a third of a
-second on the way to ten million.
+A free and its release together took about this long:
+
+| Granules held | Addresses in order | Scattered addresses |
+|-|-|-|
+| A thousand | 0.2 µs | 0.3 µs |
+| A million | 0.3 µs | 2.5 µs |
+| Ten million | 0.9 µs | 4.5 µs |
+
+A million frees at scattered addresses, and then their release, took two seconds. A free that makes the
+records grow takes time in proportion to their size, which was a tenth of a second on the way to ten million.
 
 ## What's proved
 These hold for any calls, as long as C keeps to the rules above and those at the top of quarantine.h.
@@ -136,13 +144,13 @@ Each tick reading is checked against that quarantine's last one. A lower one abo
 message that names `Ticks.now`.
 
 ## What's only tested
-The C programs in hosts/c/ test the built library with bursts of two million frees, budget changes,
-double frees, ticks that go backwards and threads that share a lock, all with `getentropy` failing. They also
-test that it leaves malloc alone when it's given other memory, and that its records fit in the memory
-given above, and don't leak or grow under a steady load. The demo's allocator is tested with random frees,
-both good and bad.
+The C programs in hosts/c/ test the built library with bursts of two million frees, a million at scattered
+addresses, budget changes, double frees, ticks that go backwards and threads that share a lock, all with
+`getentropy` failing. They also test that it leaves malloc alone when it's given other memory, that `release`
+needs no memory, and that its records fit in the memory given above, and don't leak or grow under a steady
+load. The demo's allocator is tested with random frees, both good and bad.
 
-test/release.sh runs the commands and the example above, and checks that quarantine.h lists all its other claims as
-proved. It also preloads the library as part of a program's malloc, on glibc, and checks that it imports
-nothing else that may allocate, or that a sandbox may forbid. test/refused.sh makes edits that break the
-rules, and checks that each is refused.
+test/release.sh runs the commands and the example above, and checks that quarantine.h lists every claim as
+proved, but for the one above. It also preloads the library as part of a program's malloc, on glibc, and
+checks that it imports nothing else that may allocate, or that a sandbox may forbid. test/refused.sh makes
+edits that break the rules, and checks that each is refused.

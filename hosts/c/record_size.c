@@ -45,38 +45,74 @@ uint64_t quarantine_Ticks_now(uint64_t previous) { return previous; }
 
 static quarantine_Quarantine quarantine;
 
-static void hold_another(void) {
-  static uint64_t address;
-  quarantine_Granule granule = {.address = address += 16, .size = 16, .tag = 1};
+static void hold(quarantine_Granule granule) {
   if (quarantine_Quarantine_hold(&quarantine, &granule).kind != quarantine_NothingOrRejection_ok) abort();
+}
+
+// A release has to work when there's no memory left.
+static quarantine_Granule release(void) {
+  size_t allowed_before = allowed_bytes;
+  allowed_bytes = 0;
+  quarantine_GranuleOrNone released = quarantine_Quarantine_release(&quarantine);
+  if (!released.is_some) abort();
+  allowed_bytes = allowed_before;
+  return released.value;
+}
+
+// Each new granule is this many granules on from the last, and the addresses wrap round.
+static uint64_t stride, freed_count;
+
+static void hold_another(void) {
+  hold((quarantine_Granule){.address = freed_count * stride * 16, .size = 16, .tag = freed_count});
+  freed_count++;
+}
+
+static void start(uint64_t new_stride) {
+  stride = new_stride;
+  freed_count = 0;
+  quarantine_Quarantine_new(0, 0, &quarantine);
 }
 
 static void test_one_burst(size_t count) {
   allowed_bytes = count * BYTES_EACH;
-  quarantine_Quarantine_new(0, 0, &quarantine);
+  start(1);
   for (size_t i = 0; i < count; i++) hold_another();
   quarantine_drop_Quarantine(&quarantine);
 }
 
 // The limit follows the most granules held so far, so this tries every count. The releases in between
-// make the queue wrap around, and leave gaps in the map.
-static void test_every_count(int releases_between) {
-  quarantine_Quarantine_new(0, 0, &quarantine);
-  for (size_t count = 1; count <= 300000; count++) {
+// make the queue wrap around, and leave gaps in the map. Of each 128 granules, `kept` are freed again
+// as soon as they're released.
+static void test_every_count(size_t last_count, uint64_t new_stride, int releases_between, uint64_t kept) {
+  start(new_stride);
+  for (size_t count = 1; count <= last_count; count++) {
     allowed_bytes = (count < 2 ? 2 : count) * BYTES_EACH;
     hold_another();
     for (int i = 0; i < releases_between; i++) {
-      if (!quarantine_Quarantine_release(&quarantine).is_some) abort();
-      hold_another();
+      quarantine_Granule granule = release();
+      if (granule.tag % 128 < kept) hold(granule);
+      else hold_another();
     }
   }
+
+  while (quarantine_Quarantine_count(&quarantine) > 0) release();
   quarantine_drop_Quarantine(&quarantine);
 }
 
 int main(void) {
   quarantine_use_allocator(&limited);
   test_one_burst(10000);
-  test_every_count(0);
-  test_every_count(1);
-  test_every_count(7);
+
+  // The addresses go up, go down, or are scattered.
+  uint64_t strides[] = {1, -1, 0x9e3779b97f4a7c15};
+  for (int i = 0; i < 3; i++) {
+    test_every_count(300000, strides[i], 0, 0);
+    test_every_count(300000, strides[i], 1, 0);
+    test_every_count(300000, strides[i], 7, 0);
+  }
+
+  // The first leaves the map's blocks as empty as they can be and not be joined. The second would leave
+  // them nearly empty, if they weren't joined.
+  test_every_count(70000, 1, 40, 65);
+  test_every_count(70000, 1, 40, 4);
 }

@@ -119,7 +119,7 @@ static quarantine_Granule scattered_granule(uint64_t n) {
   return (quarantine_Granule){.address = (slot ^ slot >> 29) * 64, .size = 32, .tag = n};
 }
 
-// This takes about two seconds. If a free looked at every held granule, it would take many minutes.
+// This takes a few seconds. If a free looked at every held granule, it would take many minutes.
 static void test_scattered_overlaps(void) {
   enum { COUNT = 1000000 };
   alarm(60);

@@ -81,13 +81,24 @@ The allocator has to:
   assume both, which is why quarantine.h calls them qualified.
 - **Give the library other memory, if the allocator is the process's malloc.** The library never touches
   a granule. It keeps its records in memory from malloc, unless you first call `quarantine_use_allocator`,
-  as hosts/c/own_memory.c does. If that memory runs out, the process aborts.
+  as hosts/c/own_memory.c does.
 - **Compile quarantine_rt.c with `-ftls-model=initial-exec`,** as above, if that malloc is a shared object.
   Otherwise the loader may call malloc from inside `hold` or `release`, which deadlocks on your lock.
   hosts/c/process_malloc.c is such an allocator.
 
 The library needs no random bytes, so a sandbox may forbid `getentropy`. It only asks the system for memory,
 and to report an abort.
+
+### Limits
+- **A tick reading that goes back aborts the process,** and so does a counter that wraps round. One that
+  jumps ahead is believed, and makes granules old sooner.
+- **Nothing empties the quarantine early,** even when memory is short. A budget of 0 still keeps young
+  granules, and any of size 0 that were freed last.
+- **There's no largest granule,** beyond the last address and the total of 2^63 - 1 bytes. So a corrupt
+  size, such as a terabyte, is believed if it overlaps nothing that's held. It then exceeds the budget, so
+  that every earlier granule is released at its minimum age, and a free inside it is a double free.
+- **The records have no limit, and running out of memory for them aborts the process.** The budget counts
+  only the granules' sizes, so those of size 0 never exceed it.
 
 ### Memory and time
 The records take up to 150 bytes for each granule at the peak, so set aside that much, and more for your
@@ -137,7 +148,7 @@ makes no release unless it can, but its C header doesn't show that verdict.
   as a function that isn't a method could. There's none, and test/release.sh fails if another call that can
   change a quarantine is added.
 - They're about the Stet source. The compiler, the C that it generates and Stet's standard library are
-  trusted, and so is your counter: one that jumps ahead makes granules old sooner.
+  trusted, and so is your counter.
 
 ## What's checked at run time
 Each tick reading is checked against that quarantine's last one. A lower one aborts the process, with a

@@ -13,14 +13,24 @@ None.
    Nothing is held or released that the allocator didn't free, and no call puts one quarantine in the place
    of another.
 6. No tick reading is lower than the one before.
-7. Only the caller changes the budget, and the minimum age is fixed when the quarantine is made.
+7. Only the caller changes the budget or the history limit, and the minimum age is fixed when the quarantine
+   is made.
 8. Once it has been given other memory, the library never calls malloc, even by way of the loader.
 9. Every call gives its usual answer where `getentropy` is forbidden. So the library uses no Map or Set.
 10. No byte belongs to two held granules, and a free that shares no byte with a held granule is never
     called a double free.
+11. An explanation gives a granule that covers the address, with the site and ticks of that very free and
+    release. It's unknown only when no held or remembered granule covers the address.
+12. The remembered granules are always the latest released, and never more than the history limit.
+13. Sites, the history and explanations never change which frees are accepted, what's released, or when a
+    tick is read.
+14. An explanation reads no tick, asks for no memory and changes nothing. A release never asks for memory.
 
 ## Other rules
 - A granule of size 0 is held like any other, and so is one at address 0.
-- A granule that has been released is forgotten, so its bytes can be freed again.
+- A granule that has been released isn't held, even while it's remembered, so its bytes can be freed again.
 - A free never looks at every held granule. A million at scattered addresses, and their release, take a few
   seconds at most.
+- An explanation may look at every remembered granule, but never at every held one. A hundred of them take
+  under three seconds, with a million of each.
+- The time of a free or a release doesn't depend on the history limit.

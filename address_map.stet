@@ -1,39 +1,39 @@
-// Granules in the order of their addresses.
+// Frees in the order of their granules' addresses.
 //
 // Stet's Map won't do, since it seeds its hashes by getentropy, which a sandbox may forbid. Nor
 // will its SortedMap, since `put` can't be proved not to panic.
 
-import ./quarantine { Granule }
+import ./quarantine { Free }
 
-// A block is split in two when it reaches this size, so an edit only moves a few granules.
+// A block is split in two when it reaches this size, so an edit only moves a few frees.
 const full_block = 256
 const half_block = full_block / 2
 
-// No two of its granules have the same address. Any two blocks in a row have more than half a block
+// No two of its frees have the same address. Any two blocks in a row have more than half a block
 // between them, which limits the memory that's wasted. That part is only tested.
-pub type AddressMap { blocks: List<List<Granule>> = [] }
+pub type AddressMap { blocks: List<List<Free>> = [] }
   claim every block in @blocks { block.size > 0 and is_ascending(block) }
   claim every j in 0..@blocks.size {
     every i in 0..j { is_below(@blocks[i], @blocks[j]) }
   }
 
-spec fn is_ascending(block: [Granule]) -> Bool {
+spec fn is_ascending(block: [Free]) -> Bool {
   every j in 0..block.size {
-    every i in 0..j { block[i].address < block[j].address }
+    every i in 0..j { block[i].granule.address < block[j].granule.address }
   }
 }
 
-spec fn is_below(lower: [Granule], upper: [Granule]) -> Bool {
+spec fn is_below(lower: [Free], upper: [Free]) -> Bool {
   every low in lower {
-    every high in upper { low.address < high.address }
+    every high in upper { low.granule.address < high.granule.address }
   }
 }
 
 pub fn AddressMap.new() -> AddressMap { AddressMap {} }
 
-pub spec fn AddressMap.has(self, granule: Granule) -> Bool {
+pub spec fn AddressMap.has(self, free: Free) -> Bool {
   opaque
-  any block in @blocks { block.has(granule) }
+  any block in @blocks { block.has(free) }
 }
 
 pub spec fn AddressMap.count(self) -> Int {
@@ -43,44 +43,47 @@ pub spec fn AddressMap.count(self) -> Int {
 
 pub spec fn AddressMap.bytes(self) -> Int {
   opaque
-  @blocks.sum(block => block.sum(granule => granule.size))
+  @blocks.sum(block => block.sum(free => free.granule.size))
 }
 
-// Returns the block and the index in it where a granule with this address is, or would be put.
+// Returns the block and the index in it where a free of this address is, or would be put.
 fn AddressMap.locate(self, address: u64) -> (Int, Int) {
   proved require @blocks.size > 0
   claim 0 <= result.0 < @blocks.size and 0 <= result.1 <= @blocks[result.0].size
   claim result.1 < @blocks[result.0].size or result.0 == @blocks.size - 1
   claim every b, block in @blocks {
-    every i, granule in block {
-      (granule.address < address) == (b < result.0 or (b == result.0 and i < result.1))
+    every i, free in block {
+      (free.granule.address < address) == (b < result.0 or (b == result.0 and i < result.1))
     }
   }
 
-  b = @blocks[..@blocks.size - 1].partition_point(block => block[block.size - 1].address < address)
-  (b, @blocks[b].partition_point(granule => granule.address < address))
+  b = @blocks[..@blocks.size - 1].partition_point(
+    block => block[block.size - 1].granule.address < address
+  )
+  (b, @blocks[b].partition_point(free => free.granule.address < address))
 }
 
-pub fn AddressMap.get(self, address: u64) -> Granule? {
-  claim if result is some(granule) { @has(granule) and granule.address == address }
-  claim every granule: Granule {
-    if @has(granule) and granule.address == address { result == granule }
+pub fn AddressMap.get(self, address: u64) -> Free? {
+  claim if result is some(free) { @has(free) and free.granule.address == address }
+  claim every free: Free {
+    if @has(free) and free.granule.address == address { result == free }
   }
 
   if @blocks.is_empty() { return none }
   (b, i) = @locate(address)
-  granule = try @blocks[b].get(i)
-  if granule.address == address { granule } else { none }
+  free = try @blocks[b].get(i)
+  if free.granule.address == address { free } else { none }
 }
 
-// Returns the last granule that starts below an address, and the first that doesn't.
-pub fn AddressMap.neighbors(self, address: u64) -> (Granule?, Granule?) {
-  claim if result.0 is some(below) { @has(below) and below.address < address }
-  claim if result.1 is some(next) { @has(next) and next.address >= address }
-  claim every granule: Granule {
-    if @has(granule) {
-      (result.0 is some(below) and (granule == below or granule.address < below.address))
-        or (result.1 is some(next) and (granule == next or granule.address > next.address))
+// Returns the last free that starts below an address, and the first that doesn't.
+pub fn AddressMap.neighbors(self, address: u64) -> (Free?, Free?) {
+  claim if result.0 is some(below) { @has(below) and below.granule.address < address }
+  claim if result.1 is some(next) { @has(next) and next.granule.address >= address }
+  claim every free: Free {
+    if @has(free) {
+      (result.0 is some(below) and (free == below or free.granule.address < below.granule.address))
+        or (result.1 is some(next)
+          and (free == next or free.granule.address > next.granule.address))
     }
   }
 
@@ -90,51 +93,51 @@ pub fn AddressMap.neighbors(self, address: u64) -> (Granule?, Granule?) {
   (below, @blocks[b].get(i))
 }
 
-pub fn AddressMap.add(edit self, granule: Granule) {
-  proved require every other: Granule {
-    if @has(other) { other.address != granule.address }
+pub fn AddressMap.add(edit self, free: Free) {
+  proved require every other: Free {
+    if @has(other) { other.granule.address != free.granule.address }
   }
 
-  claim every other: Granule { @has(other) == ((old self).has(other) or other == granule) }
-  claim @count() == (old self).count() + 1 and @bytes() == (old self).bytes() + granule.size
+  claim every other: Free { @has(other) == ((old self).has(other) or other == free) }
+  claim @count() == (old self).count() + 1 and @bytes() == (old self).bytes() + free.granule.size
 
   if @blocks.is_empty() {
-    @blocks.push([granule])
+    @blocks.push([free])
     return
   }
 
-  (b, i) = @locate(granule.address)
-  @blocks[b].insert(i, granule)
+  (b, i) = @locate(free.granule.address)
+  @blocks[b].insert(i, free)
   prove is_ascending(@blocks[b])
   if @blocks[b].size == full_block { @split(b) }
 }
 
 // This never allocates, since a block that has a neighbor has room for at least half a block.
-pub fn AddressMap.remove(edit self, address: u64) -> Granule {
-  proved require any granule: Granule { @has(granule) and granule.address == address }
-  claim (old self).has(result) and result.address == address
-  claim every other: Granule {
-    @has(other) == ((old self).has(other) and other.address != address)
+pub fn AddressMap.remove(edit self, address: u64) -> Free {
+  proved require any free: Free { @has(free) and free.granule.address == address }
+  claim (old self).has(result) and result.granule.address == address
+  claim every other: Free {
+    @has(other) == ((old self).has(other) and other.granule.address != address)
   }
 
-  claim @count() == (old self).count() - 1 and @bytes() == (old self).bytes() - result.size
+  claim @count() == (old self).count() - 1 and @bytes() == (old self).bytes() - result.granule.size
 
   (b, i) = @locate(address)
   if @blocks[b].size == 1 { return @blocks.remove(b)[0] }
 
-  granule = @blocks[b].remove(i)
+  free = @blocks[b].remove(i)
   if b > 0 and @blocks[b - 1].size + @blocks[b].size <= half_block {
     @join(b - 1)
   } else if b + 1 < @blocks.size and @blocks[b].size + @blocks[b + 1].size <= half_block {
     @join(b)
   }
 
-  granule
+  free
 }
 
 fn AddressMap.split(edit self, b: Int) {
   proved require 0 <= b < @blocks.size and @blocks[b].size == full_block
-  claim every granule: Granule { @has(granule) == (old self).has(granule) }
+  claim every free: Free { @has(free) == (old self).has(free) }
   claim @count() == (old self).count() and @bytes() == (old self).bytes()
 
   upper = @blocks[b].split_off(half_block)
@@ -143,7 +146,7 @@ fn AddressMap.split(edit self, b: Int) {
 
 fn AddressMap.join(edit self, b: Int) {
   proved require 0 <= b < @blocks.size - 1
-  claim every granule: Granule { @has(granule) == (old self).has(granule) }
+  claim every free: Free { @has(free) == (old self).has(free) }
   claim @count() == (old self).count() and @bytes() == (old self).bytes()
 
   upper = @blocks.remove(b + 1)

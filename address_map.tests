@@ -1,6 +1,9 @@
 import random
+import ./quarantine { Granule }
 
-fn granule_at(address: u64) -> Granule { Granule { address, size: address % 5, tag: ~address } }
+fn free_at(address: u64) -> Free {
+  Free { granule: Granule { address, size: address % 5, tag: ~address }, tick: address / 3 }
+}
 
 // The blocks' sizes are what keep an edit quick, and the records within README.md's figure.
 fn expect_well_filled(map: AddressMap) {
@@ -10,20 +13,20 @@ fn expect_well_filled(map: AddressMap) {
 }
 
 fn expect_same(map: AddressMap, addresses: Set<u64>) {
-  expect map.blocks.flat_map(block => block) == addresses.keys().sorted().map(granule_at)
+  expect map.blocks.flat_map(block => block) == addresses.keys().sorted().map(free_at)
 }
 
 test "an empty map has nothing" {
   expect AddressMap.new().get(each(0, u64.max_value())) is none
 }
 
-test "a granule is only found at its own address, and until it's removed" {
+test "a free is only found at its own address, and until it's removed" {
   address = each(0, 0x1004, u64.max_value())
   var map = AddressMap.new()
-  map.add(granule_at(address))
-  expect map.get(address) == granule_at(address)
+  map.add(free_at(address))
+  expect map.get(address) == free_at(address)
   expect map.get(address +% 1) is none and map.get(address -% 1) is none
-  expect map.remove(address) == granule_at(address)
+  expect map.remove(address) == free_at(address)
   expect map.get(address) is none
 }
 
@@ -43,15 +46,15 @@ fn in_order(order: Order, count: Int) -> List<u64> {
 test "blocks split and join, whatever the order of the edits" {
   var map = AddressMap.new(), addresses = Set<u64>()
   for address in in_order(each(Order.all), 5 * full_block) {
-    map.add(granule_at(address))
+    map.add(free_at(address))
     addresses.add(address)
     expect_well_filled(map)
   }
 
   expect_same(map, addresses)
   for n, address in in_order(each(Order.all), 5 * full_block).reversed() {
-    expect map.get(address) == granule_at(address) and map.get(address + 1) is none
-    expect map.remove(address) == granule_at(address)
+    expect map.get(address) == free_at(address) and map.get(address + 1) is none
+    expect map.remove(address) == free_at(address)
     _ = addresses.swap_remove(address)
     expect_well_filled(map)
     if n % 64 == 0 { expect_same(map, addresses) }
@@ -65,12 +68,12 @@ test "each address has the right neighbors, even in other blocks" {
   expect map.neighbors(0) == (none, none)
 
   addresses = in_order(each(Order.all), 3 * full_block)
-  for address in addresses { map.add(granule_at(address)) }
+  for address in addresses { map.add(free_at(address)) }
 
   for address in u64(0)..=u64(6 * full_block) {
     below = addresses.filter(other => other < address).max()
     next = addresses.filter(other => other >= address).min()
-    expect map.neighbors(address) == (below.map(granule_at), next.map(granule_at))
+    expect map.neighbors(address) == (below.map(free_at), next.map(free_at))
   }
 }
 
@@ -84,10 +87,10 @@ test "mixed edits agree with a set" (seed: u64) {
     for address in u64(start)..u64(start + rng.below(600)) {
       if rng.below(8) == 0 or addresses.has(address) == is_filling { continue }
       if is_filling {
-        map.add(granule_at(address))
+        map.add(free_at(address))
         addresses.add(address)
       } else {
-        expect map.remove(address) == granule_at(address)
+        expect map.remove(address) == free_at(address)
         _ = addresses.swap_remove(address)
       }
     }

@@ -5,9 +5,7 @@
 // bind any function that edits a quarantine, even one that's added later and isn't a method. To
 // change this file is to change the rules.
 
-import ./quarantine { Granule }
-
-pub data Free { granule: Granule, tick: u64 }
+import ./quarantine { Free, Granule }
 
 // A granule of size 0 covers the byte at its address. These sums are exact, so nothing wraps round.
 spec fn covers(granule: Granule, byte: u64) -> Bool {

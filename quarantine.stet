@@ -31,6 +31,9 @@ pub port Ticks {
 // covers the byte at its address. The tag is only stored.
 pub data Granule { address: u64, size: u64, tag: u64 }
 
+// A free that was accepted, and the tick that it read.
+pub data Free { granule: Granule, tick: u64 }
+
 pub type Rejection =
   // It covers a byte of a held granule. This is the lowest such granule, as it was first freed.
   | double_free(Granule)
@@ -66,9 +69,9 @@ pub type Quarantine {
   claim @queue.size == @ledger.held.size
   claim every i, free in @ledger.held {
     @queue[i] == Arrival { address: free.granule.address, freed_at: free.tick }
-      and @granules.has(free.granule)
+      and @granules.has(free)
   }
-  claim every granule: Granule { @granules.has(granule) == @ledger.has(granule) }
+  claim every free: Free { @granules.has(free) == @ledger.held.has(free) }
   // The bytes held are the sum of the held granules' sizes.
   claim @total == @granules.bytes()
   claim @total == @ledger.bytes()
@@ -121,7 +124,7 @@ export fn Quarantine.find(self, address: u64) -> Granule? {
     if free.granule.address == address { result == free.granule }
   }
 
-  @granules.get(address)
+  @granules.get(address)?.granule
 }
 
 // Changes the budget. This releases nothing by itself, and a lower budget doesn't shorten the
@@ -173,7 +176,7 @@ export fn Quarantine.hold(edit self, granule: Granule) fails Rejection uses Tick
 
   freed_at = @read_ticks()
   @queue.push_back(Arrival { address: granule.address, freed_at })
-  @granules.add(granule)
+  @granules.add(Free { granule, tick: freed_at })
   @total += granule.size
   @ledger.note_free(granule)
 }
@@ -221,7 +224,7 @@ export fn Quarantine.release(edit self) -> Granule? uses Ticks {
     kept.address != oldest.address and oldest.freed_at <= kept.freed_at
   }
 
-  granule = @granules.remove(oldest.address)
+  granule = @granules.remove(oldest.address).granule
   @total -= granule.size
   @ledger.note_release(granule)
   granule
@@ -238,8 +241,11 @@ fn Quarantine.lowest_overlap(self, granule: Granule) -> Granule? {
   }
 
   (below, next) = @granules.neighbors(granule.address)
-  if below is some(held) and granule.address - held.address < held.extent() { return held }
-  if next is some(held) and held.address - granule.address < granule.extent() { return held }
+  if below?.granule is some(held) and granule.address - held.address < held.extent() { return held }
+  if next?.granule is some(held) and held.address - granule.address < granule.extent() {
+    return held
+  }
+
   none
 }
 

@@ -48,7 +48,9 @@ unproved "Quarantine.hurry"
 
 add "Changing a held granule's tag" <<'END'
 export fn Quarantine.retag(edit self, address: u64, tag: u64) {
-  if @granules.get(address) is not none { @granules.add(Granule { ..@granules.remove(address), tag }) }
+  if @granules.get(address) is none { return }
+  free = @granules.remove(address)
+  @granules.add(Free { ..free, granule: Granule { ..free.granule, tag } })
 }
 END
 unproved "Quarantine.retag"
@@ -156,7 +158,7 @@ unproved "must not panic"
 change "Ignoring a new budget" '/^  @budget = budget$/d; /@ledger.note_budget(budget)/d'
 unproved "this claim is false"
 
-change "Missing a granule that starts inside the free" '/if next is some(held)/s/< granule.extent()/== 0/'
+change "Missing a granule that starts inside the free" '/if next?.granule is some(held)/s/< granule.extent()/== 0/'
 unproved "this claim is false"
 
 change "Letting a granule run past the last address" '/granule.extent() - 1 >/d

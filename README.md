@@ -59,6 +59,7 @@ double free
 |-|-|
 | `new(budget, min_age, &q)` | Makes an empty quarantine. |
 | `hold(&q, &granule)` | Takes in a freed granule. For a double free, it returns the held granule as it was first freed. |
+| `hold_with_site(&q, &granule, site)` | Does the same, and stores a site: any 64-bit number, such as a return address. `hold` stores 0. |
 | `release(&q)` | Returns the oldest granule if it may be reused, and forgets it. |
 | `set_budget(&q, budget)` | Changes the budget for the calls that follow. |
 | `find(&q, address)` | Returns the held granule that starts at an address, as a fault report might need. |
@@ -101,7 +102,7 @@ and to report an abort.
   only the granules' sizes, so those of size 0 never exceed it.
 
 ### Memory and time
-The records take up to 150 bytes for each granule at the peak, so set aside that much, and more for your
+The records take up to 210 bytes for each granule at the peak, so set aside that much, and more for your
 allocator's rounding and gaps. The first granule counts as two. The budget doesn't include the records.
 `release` gives some of their memory back, and never asks for more.
 

@@ -2,7 +2,8 @@ import random
 import ./quarantine { Granule }
 
 fn free_at(address: u64) -> Free {
-  Free { granule: Granule { address, size: address % 5, tag: ~address }, tick: address / 3 }
+  granule = Granule { address, size: address % 5, tag: ~address }
+  Free { granule, site: address / 2, tick: address / 3 }
 }
 
 // The blocks' sizes are what keep an edit quick, and the records within README.md's figure.

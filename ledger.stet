@@ -59,12 +59,12 @@ pub fn Ledger.note_reading(edit self, now: u64) {
   @now = proof_only(now)
 }
 
-pub fn Ledger.note_free(edit self, granule: Granule) {
+pub fn Ledger.note_free(edit self, granule: Granule, site: u64) {
   // No byte is held twice, and none is past the last address.
   proved require every earlier in @held { not share_a_byte(earlier.granule, granule) }
   proved require granule.address + granule.size <= 1 << 64
 
-  @held = proof_only(@held + [Free { granule, tick: @now }])
+  @held = proof_only(@held + [Free { granule, site, tick: @now }])
 }
 
 pub fn Ledger.note_release(edit self, granule: Granule) {

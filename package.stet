@@ -6,4 +6,5 @@ limits
   nobody may use quarantine.Quarantine.new
   nobody may use quarantine.Quarantine.set_budget
   nobody may use quarantine.Quarantine.hold
+  nobody may use quarantine.Quarantine.hold_with_site
   nobody may use quarantine.Quarantine.release

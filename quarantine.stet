@@ -11,13 +11,14 @@ must not panic
 // going through these exports.
 claim never uses Ledger.new except [Quarantine.new]
 claim never uses Ledger.note_budget except [Quarantine.set_budget]
-claim never uses Ledger.note_free except [Quarantine.hold]
+claim never uses Ledger.note_free except [Quarantine.take_in]
+claim never uses Quarantine.take_in except [Quarantine.hold, Quarantine.hold_with_site]
 claim never uses Ledger.note_release except [Quarantine.release]
 claim never uses Ledger.note_reading except [Quarantine.read_ticks]
 
 // Every reading is remembered, and only a free or a release takes one.
 claim never uses Ticks.now except [Quarantine.read_ticks]
-claim never uses Quarantine.read_ticks except [Quarantine.hold, Quarantine.release]
+claim never uses Quarantine.read_ticks except [Quarantine.take_in, Quarantine.release]
 
 // The host defines this. It mustn't call the quarantine, or an allocator that does.
 pub port Ticks {
@@ -31,8 +32,8 @@ pub port Ticks {
 // covers the byte at its address. The tag is only stored.
 pub data Granule { address: u64, size: u64, tag: u64 }
 
-// A free that was accepted, and the tick that it read.
-pub data Free { granule: Granule, tick: u64 }
+// A free that was accepted, with the site that it carried and the tick that it read.
+pub data Free { granule: Granule, site: u64, tick: u64 }
 
 pub type Rejection =
   // It covers a byte of a held granule. This is the lowest such granule, as it was first freed.
@@ -65,7 +66,7 @@ pub type Quarantine {
   // The limits are the ones that the caller gave, and the time is the one that the host gave.
   claim @budget == @ledger.budget and @min_age == @ledger.min_age and @last_reading == @ledger.now
   // What's held is just what was freed and hasn't been released. It's in the order of the frees,
-  // and each granule has the address, size, tag and tick of its free.
+  // and each granule has the address, size, tag, site and tick of its free.
   claim @queue.size == @ledger.held.size
   claim every i, free in @ledger.held {
     @queue[i] == Arrival { address: free.granule.address, freed_at: free.tick }
@@ -86,8 +87,8 @@ pub type Quarantine {
     every j in i + 1..@queue.size { @queue[i].freed_at <= @queue[j].freed_at }
   }
   claim every arrival in @queue { arrival.freed_at <= @last_reading }
-  // No method puts another quarantine, with its own ledger, in this one's place. Only `hold` and
-  // `release` may read the ticks, and they claim just what they do to the granules and the time.
+  // No method puts another quarantine, with its own ledger, in this one's place. Only a free and
+  // a release may read the ticks, and they claim just what they do to the granules and the time.
   claim every method except [set_budget] {
     @budget == old @budget
       and @min_age == old @min_age
@@ -136,7 +137,8 @@ export fn Quarantine.set_budget(edit self, budget: u64) {
   @ledger.note_budget(budget)
 }
 
-// Takes in a granule that has just been freed. Call it on every free.
+// Takes in a granule that has just been freed. Call it, or `hold_with_site`, on every free.
+// The free has site 0.
 export fn Quarantine.hold(edit self, granule: Granule) fails Rejection uses Ticks {
   claim if any free in old @ledger.held { share_a_byte(free.granule, granule) } {
     fails Rejection.double_free(_)
@@ -155,12 +157,13 @@ export fn Quarantine.hold(edit self, granule: Granule) fails Rejection uses Tick
 
   claim if fails { identical(self, old self) and Ticks.now never called }
 
-  // It goes to the back of the queue, with the time that the host gave.
+  // It goes to the back of the queue, with its site and the time that the host gave.
   claim if succeeds {
     last Ticks.now returned now
       and @last_reading == now
       and @queue.items()
         == old @queue.items() + [Arrival { address: granule.address, freed_at: now }]
+      and @ledger.held == old @ledger.held + [Free { granule, site: 0, tick: now }]
   }
 
   claim every other: u64 {
@@ -170,15 +173,61 @@ export fn Quarantine.hold(edit self, granule: Granule) fails Rejection uses Tick
   claim Ticks.now.calls.size <= 1
   claim terminates
 
+  @take_in(granule, 0)
+}
+
+// Does what `hold` does, and stores a site with the granule. That can be any number, such as a
+// return address.
+export fn Quarantine.hold_with_site(edit self, granule: Granule, site: u64) fails Rejection
+    uses Ticks {
+  // These are the claims of `hold`, so a site makes no difference to anything else.
+  claim if any free in old @ledger.held { share_a_byte(free.granule, granule) } {
+    fails Rejection.double_free(_)
+  } else if old @total + granule.size > max_bytes or granule.address + granule.size > 1 << 64 {
+    fails Rejection.impossible_size
+  } else {
+    succeeds and @find(granule.address) == granule
+  }
+
+  // A double free returns the lowest of the held granules that it shares a byte with.
+  claim if fails Rejection.double_free(first) {
+    @ledger.has(first) and share_a_byte(first, granule) and every free in @ledger.held {
+      if share_a_byte(free.granule, granule) { first.address <= free.granule.address }
+    }
+  }
+
+  claim if fails { identical(self, old self) and Ticks.now never called }
+
+  // It goes to the back of the queue, with its site and the time that the host gave.
+  claim if succeeds {
+    last Ticks.now returned now
+      and @last_reading == now
+      and @queue.items()
+        == old @queue.items() + [Arrival { address: granule.address, freed_at: now }]
+      and @ledger.held == old @ledger.held + [Free { granule, site, tick: now }]
+  }
+
+  claim every other: u64 {
+    other == granule.address or @find(other) == (old self).find(other)
+  }
+
+  claim Ticks.now.calls.size <= 1
+  claim terminates
+
+  @take_in(granule, site)
+}
+
+// `hold` can't just call `hold_with_site`, since package.stet leaves that to C.
+fn Quarantine.take_in(edit self, granule: Granule, site: u64) fails Rejection {
   if @lowest_overlap(granule) is some(first) { fail :double_free(first) }
   if granule.size > max_bytes - @total { fail :impossible_size }
   if granule.extent() - 1 > u64.max_value() - granule.address { fail :impossible_size }
 
   freed_at = @read_ticks()
   @queue.push_back(Arrival { address: granule.address, freed_at })
-  @granules.add(Free { granule, tick: freed_at })
+  @granules.add(Free { granule, site, tick: freed_at })
   @total += granule.size
-  @ledger.note_free(granule)
+  @ledger.note_free(granule, site)
 }
 
 // Releases the oldest granule if the bytes held exceed the budget and it has reached the minimum

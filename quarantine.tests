@@ -216,3 +216,23 @@ test "a higher budget keeps granules that were due" {
   quarantine.set_budget(48)
   expect quarantine.release() is none
 }
+
+test "a free keeps its site and tick, and one without a site has site 0" {
+  site = each(0, 0xA1, u64.max_value())
+  Ticks.count = 5
+  var quarantine = holding([a])
+  Ticks.count = 6
+  quarantine.hold_with_site(b, site)
+  expect quarantine.granules.get(a.address) == Free { granule: a, site: 0, tick: 5 }
+  expect quarantine.granules.get(b.address) == Free { granule: b, site, tick: 6 }
+  expect release_all(edit quarantine) == [a, b]
+}
+
+test "a free with a site is rejected like any other, and changes nothing" {
+  var quarantine = holding([a])
+  before = stored(quarantine)
+  Ticks.count = 5
+  expect quarantine.hold_with_site(at(a.address + 1, 1, 9), 0xB2) fails :double_free(a)
+  expect quarantine.hold_with_site(at(u64.max_value(), 2, 9), 0xB2) fails :impossible_size
+  expect stored(quarantine) == before and Ticks.now.calls.size == 1
+}

@@ -77,6 +77,7 @@ diff - $out/edits.txt <<'END'
 quarantine_Quarantine_new(uint64_t budget, uint64_t min_age, quarantine_Quarantine *result)
 quarantine_Quarantine_set_budget(quarantine_Quarantine *self, uint64_t budget)
 quarantine_Quarantine_hold(quarantine_Quarantine *self, const quarantine_Granule *granule)
+quarantine_Quarantine_hold_with_site(quarantine_Quarantine *self, const quarantine_Granule *granule, uint64_t site)
 quarantine_Quarantine_release(quarantine_Quarantine *self)
 quarantine_drop_Quarantine(quarantine_Quarantine *value)
 END

@@ -60,10 +60,12 @@ double free
 | `new(budget, min_age, &q)` | Makes an empty quarantine. |
 | `hold(&q, &granule)` | Takes in a freed granule. For a double free, it returns the held granule as it was first freed. |
 | `hold_with_site(&q, &granule, site)` | Does the same, and stores a site: any 64-bit number, such as a return address. `hold` stores 0. |
-| `release(&q)` | Returns the oldest granule if it may be reused, and forgets it. |
+| `release(&q)` | Returns the oldest granule if it may be reused, and moves it to the history. |
 | `set_budget(&q, budget)` | Changes the budget for the calls that follow. |
+| `set_history_limit(&q, limit)` | Sets how many released granules are remembered. Above 1,048,576, it returns false and changes nothing. |
 | `find(&q, address)` | Returns the held granule that starts at an address, as a fault report might need. |
 | `bytes_held(&q)`, `count(&q)` | Say how much is held. |
+| `remembered_count(&q)` | Says how many released granules are remembered. |
 
 A granule covers `size` bytes from its address upwards. One of size 0 covers the byte at its address, though
 it adds nothing to the bytes held. `hold` rejects two kinds of free, and then reads no tick and changes nothing:
@@ -75,7 +77,7 @@ it adds nothing to the bytes held. `hold` rejects two kinds of free, and then re
 The allocator has to:
 - **Pass addresses without tag bits.** The library would take them for part of the address, and miss a
   double free.
-- **Catch a free of a granule that has been released.** The library has forgotten it, so it would come back
+- **Catch a free of a granule that has been released.** It's no longer held, so it would come back
   from `release` to be reused a second time.
 - **Lock around every call,** if several threads share a quarantine.
 - **Return from the tick callback, and not call the library from it.** The proofs of `hold` and `release`
@@ -90,6 +92,14 @@ The allocator has to:
 The library needs no random bytes, so a sandbox may forbid `getentropy`. It only asks the system for memory,
 and to report an abort.
 
+### The history
+A quarantine remembers the granules that it released most recently, up to its history limit, which starts
+at 0. Lowering the limit forgets the earliest released first, as does a release into a full history. Raising
+it brings nothing back.
+
+A remembered granule isn't held. It adds nothing to `count` or `bytes_held`, and `find` doesn't return it.
+A free that overlaps it is accepted, and doesn't erase it.
+
 ### Limits
 - **A tick reading that goes back aborts the process,** and so does a counter that wraps round. One that
   jumps ahead is believed, and makes granules old sooner.
@@ -98,13 +108,17 @@ and to report an abort.
 - **There's no largest granule,** beyond the last address and the total of 2^63 - 1 bytes. So a corrupt
   size, such as a terabyte, is believed if it overlaps nothing that's held. It then exceeds the budget, so
   that every earlier granule is released at its minimum age, and a free inside it is a double free.
-- **The records have no limit, and running out of memory for them aborts the process.** The budget counts
-  only the granules' sizes, so those of size 0 never exceed it.
+- **The records have no limit, and running out of memory for them, or for the history, aborts the
+  process.** The budget counts only the granules' sizes, so those of size 0 never exceed it.
 
 ### Memory and time
 The records take up to 210 bytes for each granule at the peak, so set aside that much, and more for your
 allocator's rounding and gaps. The first granule counts as two. The budget doesn't include the records.
 `release` gives some of their memory back, and never asks for more.
+
+The history takes 56 bytes for each place in its limit, which is 56 MiB at the largest. A limit of 1 to 3
+counts as 4. All of that is taken by `set_history_limit`, before it gives back the old limit's memory, so
+there has to be room for both, even when you lower it. A limit of 0 takes none.
 
 A free and its release together took about this long:
 

@@ -5,6 +5,7 @@
 // bind any function that edits a quarantine, even one that's added later and isn't a method. To
 // change this file is to change the rules.
 
+import ./history { Release }
 import ./quarantine { Free, Granule }
 
 // A granule of size 0 covers the byte at its address. These sums are exact, so nothing wraps round.
@@ -29,7 +30,13 @@ pub unique type Ledger {
   pub readonly now: ProofOnly<u64>,
   // The frees that have been accepted and not yet released, in the order that they were made.
   pub readonly held: ProofOnly<List<Free>>,
+  // Every release there has been, in order.
+  pub readonly released: ProofOnly<List<Release>>,
+  pub readonly history_limit: ProofOnly<Size>,
+  // How many of the latest releases are remembered.
+  pub readonly remembered_count: ProofOnly<Size>,
 }
+  claim @remembered_count <= @history_limit and @remembered_count <= @released.size
   // No byte belongs to two held granules, or two allocations would come to share it.
   claim every j in 0..@held.size {
     every i in 0..j { not share_a_byte(@held[i].granule, @held[j].granule) }
@@ -41,6 +48,9 @@ pub fn Ledger.new(budget: u64, min_age: u64) -> Ledger {
     min_age: proof_only(min_age),
     now: proof_only(0),
     held: proof_only([]),
+    released: proof_only([]),
+    history_limit: proof_only(0),
+    remembered_count: proof_only(0),
   }
 }
 
@@ -50,7 +60,17 @@ pub spec fn Ledger.has(self, granule: Granule) -> Bool {
 
 pub spec fn Ledger.bytes(self) -> Int { @held.sum(free => free.granule.size) }
 
+pub spec fn Ledger.remembered(self) -> [Release] { @released[@released.size - @remembered_count..] }
+
 pub fn Ledger.note_budget(edit self, budget: u64) { @budget = proof_only(budget) }
+
+// A lower limit forgets the earliest releases, and a higher one brings none back.
+pub fn Ledger.note_history_limit(edit self, limit: Size) {
+  proved require limit <= 1_048_576
+
+  @history_limit = proof_only(limit)
+  @remembered_count = proof_only(min(@remembered_count, limit))
+}
 
 pub fn Ledger.note_reading(edit self, now: u64) {
   // No reading is lower than the one before.
@@ -76,5 +96,7 @@ pub fn Ledger.note_release(edit self, granule: Granule) {
   proved require @bytes() > @budget
   proved require @held[0].tick + @min_age <= @now
 
+  @released = proof_only(@released + [Release { free: @held[0], tick: @now }])
+  @remembered_count = proof_only(min(@remembered_count + 1, @history_limit))
   @held = proof_only(@held[1..])
 }

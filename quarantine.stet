@@ -2,6 +2,7 @@
 // of aliasing a new allocation.
 
 import ./address_map { AddressMap }
+import ./history { History, HistoryLimit, Release }
 import ./ledger { Ledger, share_a_byte }
 
 // A panic would abort the allocator's process.
@@ -11,6 +12,7 @@ must not panic
 // going through these exports.
 claim never uses Ledger.new except [Quarantine.new]
 claim never uses Ledger.note_budget except [Quarantine.set_budget]
+claim never uses Ledger.note_history_limit except [Quarantine.set_history_limit]
 claim never uses Ledger.note_free except [Quarantine.take_in]
 claim never uses Quarantine.take_in except [Quarantine.hold, Quarantine.hold_with_site]
 claim never uses Ledger.note_release except [Quarantine.release]
@@ -44,8 +46,12 @@ pub type Rejection =
 // The most bytes that can be held, which is C's PTRDIFF_MAX.
 export const max_bytes: u64 = (1 << 63) - 1
 
-// The other claims name the constant, so this ties it to the number in README.md.
+// The most released granules that can be remembered.
+export const max_history_limit = 1 << 20
+
+// The other claims name the constants, so these tie them to the numbers in README.md.
 claim max_bytes == 9_223_372_036_854_775_807
+claim max_history_limit == 1_048_576
 
 type ByteCount = u64 where it <= max_bytes
 
@@ -61,6 +67,7 @@ pub type Quarantine {
   queue: Deque<Arrival> = Deque(),
   total: ByteCount = 0,
   last_reading: u64 = 0,
+  history: History = History.new(),
   ledger: Ledger,
 }
   // The limits are the ones that the caller gave, and the time is the one that the host gave.
@@ -87,19 +94,24 @@ pub type Quarantine {
     every j in i + 1..@queue.size { @queue[i].freed_at <= @queue[j].freed_at }
   }
   claim every arrival in @queue { arrival.freed_at <= @last_reading }
+  // What's remembered is the latest releases, each with its own free, up to the caller's limit.
+  claim @history.limit == @ledger.history_limit
+  claim @history.releases.items() == @ledger.remembered()
   // No method puts another quarantine, with its own ledger, in this one's place. Only a free and
   // a release may read the ticks, and they claim just what they do to the granules and the time.
-  claim every method except [set_budget] {
+  claim every method except [set_budget, set_history_limit] {
     @budget == old @budget
       and @min_age == old @min_age
+      and @history.limit == old @history.limit
       and if Ticks.now never called { identical(@ledger, old @ledger) }
   }
 
 // Makes an empty quarantine. It releases nothing until it holds more than `budget` bytes, and no
-// granule until that has been held for `min_age` ticks.
+// granule until that has been held for `min_age` ticks. Its history limit is 0.
 export fn Quarantine.new(budget: u64, min_age: u64) -> Quarantine {
   claim result.budget == budget and result.min_age == min_age
   claim result.count() == 0 and result.bytes_held() == 0
+  claim result.history.limit == 0
 
   Quarantine { budget, min_age, ledger: Ledger.new(budget, min_age) }
 }
@@ -116,6 +128,13 @@ export fn Quarantine.count(self) -> Int {
   claim result == @granules.count()
 
   @queue.size
+}
+
+// Returns how many released granules are remembered.
+export fn Quarantine.remembered_count(self) -> Int {
+  claim result == @ledger.remembered_count and result <= @ledger.history_limit
+
+  @history.releases.size
 }
 
 // Returns the held granule that starts at this address, if there is one.
@@ -135,6 +154,27 @@ export fn Quarantine.set_budget(edit self, budget: u64) {
 
   @budget = budget
   @ledger.note_budget(budget)
+}
+
+// Sets how many released granules are remembered, and takes the memory for them. A lower limit
+// forgets the earliest released. Returns false, and changes nothing, if it's above
+// `max_history_limit`.
+export fn Quarantine.set_history_limit(edit self, limit: u64) -> Bool {
+  claim result == (limit <= max_history_limit)
+  claim if result {
+    @history.limit == limit
+      and @remembered_count() == min((old self).remembered_count(), limit)
+      and identical(self, Quarantine { ..old self, history: @history, ledger: @ledger })
+      and @ledger.held == old @ledger.held
+      and @ledger.released == old @ledger.released
+  } else {
+    identical(self, old self)
+  }
+
+  new_limit = HistoryLimit.of(limit) else return false
+  @history.set_limit(new_limit)
+  @ledger.note_history_limit(new_limit)
+  true
 }
 
 // Takes in a granule that has just been freed. Call it, or `hold_with_site`, on every free.
@@ -170,6 +210,7 @@ export fn Quarantine.hold(edit self, granule: Granule) fails Rejection uses Tick
     other == granule.address or @find(other) == (old self).find(other)
   }
 
+  claim identical(@history, old @history)
   claim Ticks.now.calls.size <= 1
   claim terminates
 
@@ -211,6 +252,7 @@ export fn Quarantine.hold_with_site(edit self, granule: Granule, site: u64) fail
     other == granule.address or @find(other) == (old self).find(other)
   }
 
+  claim identical(@history, old @history)
   claim Ticks.now.calls.size <= 1
   claim terminates
 
@@ -252,6 +294,15 @@ export fn Quarantine.release(edit self) -> Granule? uses Ticks {
     @queue.items() == old @queue.items()
   }
 
+  // It's remembered with its free and that time, in place of the earliest if the history is full.
+  claim if result is not none {
+    @ledger.released
+        == old @ledger.released + [Release { free: old @ledger.held[0], tick: @last_reading }]
+      and @remembered_count() == min((old self).remembered_count() + 1, @history.limit)
+  } else {
+    identical(@history, old @history)
+  }
+
   claim every other: u64 {
     result?.address == other or @find(other) == (old self).find(other)
   }
@@ -273,10 +324,11 @@ export fn Quarantine.release(edit self) -> Granule? uses Ticks {
     kept.address != oldest.address and oldest.freed_at <= kept.freed_at
   }
 
-  granule = @granules.remove(oldest.address).granule
-  @total -= granule.size
-  @ledger.note_release(granule)
-  granule
+  free = @granules.remove(oldest.address)
+  @total -= free.granule.size
+  @history.add(Release { free, tick: now })
+  @ledger.note_release(free.granule)
+  free.granule
 }
 
 // Returns the lowest held granule that shares a byte with this one. Held granules don't overlap

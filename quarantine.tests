@@ -30,11 +30,13 @@ data Stored {
   queue: Deque<Arrival>,
   total: u64,
   last_reading: u64,
+  history: History,
 }
 
 fn stored(quarantine: Quarantine) -> Stored {
-  Quarantine { budget, min_age, granules, queue, total, last_reading, ledger: _ } = quarantine
-  Stored { budget, min_age, granules, queue, total, last_reading }
+  Quarantine { budget, min_age, granules, queue, total, last_reading, history, ledger: _ } =
+    quarantine
+  Stored { budget, min_age, granules, queue, total, last_reading, history }
 }
 
 test "freed granules are held, and their sizes add up" {
@@ -235,4 +237,34 @@ test "a free with a site is rejected like any other, and changes nothing" {
   expect quarantine.hold_with_site(at(a.address + 1, 1, 9), 0xB2) fails :double_free(a)
   expect quarantine.hold_with_site(at(u64.max_value(), 2, 9), 0xB2) fails :impossible_size
   expect stored(quarantine) == before and Ticks.now.calls.size == 1
+}
+
+fn remembered(quarantine: Quarantine) -> List<Granule> {
+  quarantine.history.releases.map(release => release.free.granule)
+}
+
+test "a full history forgets the earliest released, and by default nothing is remembered" {
+  var quarantine = holding([a, b, c])
+  expect quarantine.release() == a and quarantine.remembered_count() == 0
+  expect quarantine.set_history_limit(2)
+  quarantine.hold(a)
+  expect release_all(edit quarantine) == [b, c, a]
+  expect remembered(quarantine) == [c, a] and quarantine.remembered_count() == 2
+}
+
+test "a history limit that's too large is refused, and changes nothing" {
+  var quarantine = holding([a, b])
+  expect quarantine.set_history_limit(3) and quarantine.release() == a
+  before = stored(quarantine)
+  expect not quarantine.set_history_limit(each(1_048_577, 1 << 32, 1 << 63, u64.max_value()))
+  expect stored(quarantine) == before
+}
+
+test "a remembered granule isn't held, and stays remembered when its bytes are freed again" {
+  var quarantine = holding([a])
+  expect quarantine.set_history_limit(4) and quarantine.release() == a
+  expect quarantine.count() == 0 and quarantine.bytes_held() == 0
+  expect quarantine.find(a.address) is none
+  quarantine.hold(a)
+  expect remembered(quarantine) == [a]
 }

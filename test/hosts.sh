@@ -24,5 +24,8 @@ dist/tests
 compile own_memory -Wl,--wrap=malloc,--wrap=calloc,--wrap=realloc,--wrap=free
 dist/own_memory
 
-compile record_size -DBYTES_EACH="$(sed -n 's/^The records take .* \([0-9]*\) bytes for each .*/\1/p' README.md)"
+bytes_each() { sed -n "s/^$1.* \([0-9]*\) bytes for each .*/\1/p" README.md; }
+
+compile record_size -DBYTES_EACH="$(bytes_each 'The records take')" \
+  -DHISTORY_BYTES_EACH="$(bytes_each 'The history takes')"
 dist/record_size

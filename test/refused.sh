@@ -10,7 +10,7 @@ cd "$copy"
 
 start() {
   echo "$1"
-  for name in package.stet address_map.stet ledger.stet quarantine.stet README.md hosts test; do
+  for name in package.stet address_map.stet history.stet ledger.stet quarantine.stet README.md hosts test; do
     cp -R "$package/$name" .
   done
 }

@@ -58,7 +58,7 @@ awk '/^\/\/ Claims .*:$/ { heading = $0; next }
   sed 's/ (author.s comment: .*//' > $out/doubted.txt
 diff - $out/doubted.txt <<'END'
 // Claims stated in the Stet source, and not proved:
-// - `every method except [set_budget] { @budget == old @budget and @min_age == old @min_age and if Ticks.now never called { identical(@ledger, old @ledger) } }`
+// - `every method except [set_budget, set_history_limit] { @budget == old @budget and @min_age == old @min_age and @history.limit == old @history.limit and if Ticks.now never called { identical(@ledger, old @ledger) } }`
 END
 
 # These two limits are the ones that README.md gives for the tick callback.
@@ -76,6 +76,7 @@ sed 's/const quarantine_Quarantine \*//g' $out/quarantine.h |
 diff - $out/edits.txt <<'END'
 quarantine_Quarantine_new(uint64_t budget, uint64_t min_age, quarantine_Quarantine *result)
 quarantine_Quarantine_set_budget(quarantine_Quarantine *self, uint64_t budget)
+quarantine_Quarantine_set_history_limit(quarantine_Quarantine *self, uint64_t limit)
 quarantine_Quarantine_hold(quarantine_Quarantine *self, const quarantine_Granule *granule)
 quarantine_Quarantine_hold_with_site(quarantine_Quarantine *self, const quarantine_Granule *granule, uint64_t site)
 quarantine_Quarantine_release(quarantine_Quarantine *self)

@@ -2,10 +2,16 @@
 import random
 import /quarantine { Granule, Quarantine, Ticks }
 
-data Freed { granule: Granule, tick: u64 }
+data Freed { granule: Granule, site: u64, tick: u64, released_at: u64? = none }
 
-// `held` is in the order of the frees.
-type Model { budget: u64, min_age: u64, held: List<Freed> = [] }
+// `held` is in the order of the frees, and `remembered` in the order of the releases.
+type Model {
+  budget: u64,
+  min_age: u64,
+  held: List<Freed> = [],
+  history_limit: u64 = 0,
+  remembered: List<Freed> = [],
+}
 
 fn Model.bytes(self) -> i128 { @held.sum(freed => i128(freed.granule.size)) }
 
@@ -26,7 +32,23 @@ fn Model.lowest_overlap(self, granule: Granule) -> Granule? {
 fn Model.release(edit self, now: u64) -> Granule? {
   oldest = try @held.first()
   is_old_enough = i128(oldest.tick) + @min_age <= now
-  if @bytes() > @budget and is_old_enough { @held.remove(0).granule } else { none }
+  if @bytes() <= @budget or not is_old_enough { return none }
+
+  freed = @held.remove(0)
+  @remembered.push(Freed { ..freed, released_at: now })
+  @forget_extra()
+  freed.granule
+}
+
+fn Model.set_history_limit(edit self, limit: u64) -> Bool {
+  if limit > 1_048_576 { return false }
+  @history_limit = limit
+  @forget_extra()
+  true
+}
+
+fn Model.forget_extra(edit self) {
+  while @remembered.size > @history_limit { @remembered.remove(0) }
 }
 
 type FakeTicks { count: u64 = 0 }
@@ -37,39 +59,52 @@ FakeTicks is Ticks {
 
 with Ticks = FakeTicks {}
 
-fn free_in_both(edit real: Quarantine, edit model: Model, granule: Granule) {
+fn hold(edit real: Quarantine, granule: Granule, site: u64?) {
+  if site is some(number) { real.hold_with_site(granule, number) } else { real.hold(granule) }
+}
+
+fn free_in_both(edit real: Quarantine, edit model: Model, granule: Granule, site: u64?) {
   if model.lowest_overlap(granule) is some(first) {
-    expect real.hold(granule) fails :double_free(first)
+    expect hold(edit real, granule, site) fails :double_free(first)
   } else if model.bytes() + granule.size > Int.max_value() or last_byte(granule) > u64.max_value() {
-    expect real.hold(granule) fails :impossible_size
+    expect hold(edit real, granule, site) fails :impossible_size
   } else {
-    real.hold(granule)
-    model.held.push(Freed { granule, tick: Ticks.count })
+    hold(edit real, granule, site)
+    model.held.push(Freed { granule, site: site else 0, tick: Ticks.count })
   }
 }
 
 fn expect_same(real: Quarantine, model: Model) {
   expect real.bytes_held() == model.bytes() and real.count() == model.held.size
   expect model.held.all(freed => real.find(freed.granule.address) == freed.granule)
+  expect real.remembered_count() == model.remembered.size
 }
 
 // The numbers are small so that granules overlap, and sizes and ages often land on their limits.
 type Small = u64 where it < 6
 type Address = u64 where it < 16
-type Step = free(Address, Small, u64) | release | wait(Small) | set_budget(Small)
+
+type Step =
+  | free(Address, Small, u64, u64?)
+  | release
+  | wait(Small)
+  | set_budget(Small)
+  | set_history_limit(Small)
 
 test "any steps agree with the model" (budget: Small, min_age: Small, steps: List<Step>) {
   var real = Quarantine.new(budget, min_age), model = Model { budget, min_age }
   for step in steps {
     match step {
-      :free(address, size, tag) =>
-        free_in_both(edit real, edit model, Granule { address, size, tag })
+      :free(address, size, tag, site) =>
+        free_in_both(edit real, edit model, Granule { address, size, tag }, site)
       :release => expect real.release() == model.release(Ticks.count)
       :wait(ticks) => Ticks.count += ticks
       :set_budget(bytes) => {
         real.set_budget(bytes)
         model.budget = bytes
       }
+      :set_history_limit(limit) =>
+        expect real.set_history_limit(limit) == model.set_history_limit(limit)
     }
 
     expect_same(real, model)
@@ -88,18 +123,19 @@ table Extreme  | value: u64 {
 }
 
 type ExtremeStep =
-  | free(Extreme, Extreme, Extreme)
+  | free(Extreme, Extreme, Extreme, Extreme?)
   | release
   | wait_until(Extreme)
   | set_budget(Extreme)
+  | set_history_limit(Extreme)
 
 test "extreme numbers agree with the model" (min_age: Extreme, steps: List<ExtremeStep>) {
   var real = Quarantine.new(0, min_age.value), model = Model { budget: 0, min_age: min_age.value }
   for step in steps {
     match step {
-      :free(address, size, tag) => {
+      :free(address, size, tag, site) => {
         granule = Granule { address: address.value, size: size.value, tag: tag.value }
-        free_in_both(edit real, edit model, granule)
+        free_in_both(edit real, edit model, granule, site?.value)
       }
       :release => expect real.release() == model.release(Ticks.count)
       :wait_until(tick) => Ticks.count = max(Ticks.count, tick.value)
@@ -107,6 +143,8 @@ test "extreme numbers agree with the model" (min_age: Extreme, steps: List<Extre
         real.set_budget(bytes.value)
         model.budget = bytes.value
       }
+      :set_history_limit(limit) =>
+        expect real.set_history_limit(limit.value) == model.set_history_limit(limit.value)
     }
 
     expect_same(real, model)
@@ -114,14 +152,20 @@ test "extreme numbers agree with the model" (min_age: Extreme, steps: List<Extre
   }
 }
 
-// Generated lists are short, so this keeps the queue growing, shrinking and wrapping around.
+// Generated lists are short, so this keeps the queue and the history growing, shrinking and
+// wrapping around.
 test "bursts of frees and releases agree with the model" (seed: u64) {
   var real = Quarantine.new(100, 3), model = Model { budget: 100, min_age: 3 }
   var rng = random.new(seed)
   for tag in u64(0)..20 {
+    if rng.below(3) == 0 {
+      limit = u64(rng.below(80))
+      expect real.set_history_limit(limit) == model.set_history_limit(limit)
+    }
+
     for _ in 0..rng.below(40) {
       granule = Granule { address: u64(rng.below(600)), size: u64(rng.below(6)), tag }
-      free_in_both(edit real, edit model, granule)
+      free_in_both(edit real, edit model, granule, u64(rng.below(1 << 40)))
     }
 
     Ticks.count += u64(rng.below(3))

@@ -62,6 +62,7 @@ int main(void) {
   quarantine_use_allocator(&pages);
   quarantine_Quarantine quarantine;
   quarantine_Quarantine_new(HELD * 16, 10, &quarantine);
+  quarantine_Quarantine_set_history_limit(&quarantine, HELD);
 
   size_t bytes_when_full = 0;
   for (uint64_t n = 0; n < 100 * HELD; n++) {

@@ -1,5 +1,5 @@
-// Gives the library just the memory that README.md says its records take, which test/hosts.sh passes in
-// as BYTES_EACH. If it needs more, it aborts with "Memory".
+// Gives the library just the memory that README.md says its records and its history take, which
+// test/hosts.sh passes in as BYTES_EACH and HISTORY_BYTES_EACH. If it needs more, it aborts with "Memory".
 #include <stdlib.h>
 #include <string.h>
 
@@ -99,9 +99,37 @@ static void test_every_count(size_t last_count, uint64_t new_stride, int release
   quarantine_drop_Quarantine(&quarantine);
 }
 
+static size_t history_bytes(uint64_t limit) { return (limit > 0 && limit < 4 ? 4 : limit) * HISTORY_BYTES_EACH; }
+
+// Each limit follows the one before on the same quarantine, and the history then fills and wraps around.
+static void test_history_limits(void) {
+  uint64_t limits[] = {1, 3, 5, 1000, 1001, 999, 1048576, 1048575, 17, 0, 64, 64, 0}, old_limit = 0;
+  allowed_bytes = 2 * BYTES_EACH;
+  start(1);
+  hold_another();
+  release();
+  size_t record_bytes = used_bytes;
+
+  for (size_t i = 0; i < sizeof limits / sizeof *limits; old_limit = limits[i++]) {
+    allowed_bytes = record_bytes + history_bytes(old_limit) + history_bytes(limits[i]);
+    if (!quarantine_Quarantine_set_history_limit(&quarantine, limits[i])) abort();
+    if (used_bytes != record_bytes + history_bytes(limits[i])) abort();
+
+    allowed_bytes = 2 * BYTES_EACH + history_bytes(limits[i]);
+    for (uint64_t n = 0; n < limits[i] * 3 / 2 + 10; n++) {
+      hold_another();
+      release();
+    }
+    if (quarantine_Quarantine_remembered_count(&quarantine) != (int64_t)limits[i]) abort();
+  }
+
+  quarantine_drop_Quarantine(&quarantine);
+}
+
 int main(void) {
   quarantine_use_allocator(&limited);
   test_one_burst(10000);
+  test_history_limits();
 
   // The addresses go up, go down, or are scattered.
   uint64_t strides[] = {1, -1, 0x9e3779b97f4a7c15};

@@ -63,7 +63,8 @@ double free
 | `release(&q)` | Returns the oldest granule if it may be reused, and moves it to the history. |
 | `set_budget(&q, budget)` | Changes the budget for the calls that follow. |
 | `set_history_limit(&q, limit)` | Sets how many released granules are remembered. Above 1,048,576, it returns false and changes nothing. |
-| `find(&q, address)` | Returns the held granule that starts at an address, as a fault report might need. |
+| `find(&q, address)` | Returns the held granule that starts at an address. |
+| `explain(&q, address, tag)` | Says which held or remembered granule covers an address, and where and when it was freed. |
 | `bytes_held(&q)`, `count(&q)` | Say how much is held. |
 | `remembered_count(&q)` | Says how many released granules are remembered. |
 
@@ -99,6 +100,23 @@ it brings nothing back.
 
 A remembered granule isn't held. It adds nothing to `count` or `bytes_held`, and `find` doesn't return it.
 A free that overlaps it is accepted, and doesn't erase it.
+
+### Explaining a fault
+`explain` takes an address, without tag bits, and the pointer's tag. Its candidates are the held and
+remembered granules that cover the address. If there are none, `is_some` is false. Otherwise it chooses the
+most recently freed candidate that has the tag, or if none has it, the most recently freed of them all.
+Within one tick, the later free is the more recent.
+
+| Field of `value` | What it says |
+|-|-|
+| `granule`, `offset` | The granule as it was freed, and how far the address is from its start. |
+| `site`, `freed_at` | The site and the tick of its free. |
+| `released_at` | The tick that its release read. Its `is_some` is false while the granule is held. |
+| `matches` | How many candidates have the tag. 0 warns that the answer is a guess, and 2 or more that the tag has been reused. |
+
+It reads no tick, asks for no memory and changes nothing, so a fault handler may call it. But like any call,
+it mustn't overlap one that changes the quarantine, on another thread or in the code that the signal
+interrupted. It knows nothing of allocations, so it also explains an address that's in use again.
 
 ### Limits
 - **A tick reading that goes back aborts the process,** and so does a counter that wraps round. One that

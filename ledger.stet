@@ -9,7 +9,7 @@ import ./history { Release }
 import ./quarantine { Free, Granule }
 
 // A granule of size 0 covers the byte at its address. These sums are exact, so nothing wraps round.
-spec fn covers(granule: Granule, byte: u64) -> Bool {
+pub spec fn covers(granule: Granule, byte: u64) -> Bool {
   byte == granule.address or granule.address <= byte < granule.address + granule.size
 }
 

@@ -3,7 +3,7 @@
 
 import ./address_map { AddressMap }
 import ./history { History, HistoryLimit, Release }
-import ./ledger { Ledger, share_a_byte }
+import ./ledger { Ledger, covers, share_a_byte }
 
 // A panic would abort the allocator's process.
 must not panic
@@ -42,6 +42,20 @@ pub type Rejection =
   | double_free(Granule)
   // It would run past the last address, or the bytes held would be more than `max_bytes`.
   | impossible_size
+
+// Says which granule an address belonged to, and where and when that was freed.
+pub data Explanation {
+  granule: Granule,
+  // How far the address is from the granule's start.
+  offset: u64,
+  site: u64,
+  freed_at: u64,
+  // The tick that its release read, or none if it's still held.
+  released_at: u64?,
+  // How many of the granules that cover the address have the tag. 0 warns that this answer is a
+  // guess, and 2 or more that the tag has been reused.
+  matches: Int,
+}
 
 // The most bytes that can be held, which is C's PTRDIFF_MAX.
 export const max_bytes: u64 = (1 << 63) - 1
@@ -145,6 +159,40 @@ export fn Quarantine.find(self, address: u64) -> Granule? {
   }
 
   @granules.get(address)?.granule
+}
+
+// Explains an address by the held and remembered granules that cover it. It chooses the most
+// recently freed of those that have the tag, or failing that, of them all. A fault handler may call
+// it, as long as no call is changing the quarantine.
+export fn Quarantine.explain(self, address: u64, tag: u64) -> Explanation? uses nothing {
+  claim never allocates
+  claim never frees
+  claim terminates
+
+  // Granules are released in the order of their frees, so this goes from the earliest free to the
+  // latest.
+  var best: Explanation? = none
+  for release in @history.releases {
+    consider(edit best, release.free, release.tick, address, tag)
+  }
+
+  if @lowest_overlap(Granule { address, size: 1, tag }) is some(held) {
+    consider(edit best, held, none, address, tag)
+  }
+
+  best
+}
+
+// Updates an explanation with a free that's later than any that it has considered.
+fn consider(edit best: Explanation?, free: Free, released_at: u64?, address: u64, tag: u64) {
+  granule = free.granule
+  if address < granule.address or address - granule.address >= granule.extent() { return }
+
+  matches = (best?.matches else 0) + Int(granule.tag == tag)
+  if granule.tag != tag and matches > 0 { return }
+
+  offset = address - granule.address
+  best = Explanation { granule, offset, site: free.site, freed_at: free.tick, released_at, matches }
 }
 
 // Changes the budget. This releases nothing by itself, and a lower budget doesn't shorten the
@@ -261,7 +309,7 @@ export fn Quarantine.hold_with_site(edit self, granule: Granule, site: u64) fail
 
 // `hold` can't just call `hold_with_site`, since package.stet leaves that to C.
 fn Quarantine.take_in(edit self, granule: Granule, site: u64) fails Rejection {
-  if @lowest_overlap(granule) is some(first) { fail :double_free(first) }
+  if @lowest_overlap(granule) is some(first) { fail :double_free(first.granule) }
   if granule.size > max_bytes - @total { fail :impossible_size }
   if granule.extent() - 1 > u64.max_value() - granule.address { fail :impossible_size }
 
@@ -331,20 +379,26 @@ export fn Quarantine.release(edit self) -> Granule? uses Ticks {
   free.granule
 }
 
-// Returns the lowest held granule that shares a byte with this one. Held granules don't overlap
-// each other, so it can only be the nearest on one side of the address.
-fn Quarantine.lowest_overlap(self, granule: Granule) -> Granule? {
-  claim if result is some(first) { @ledger.has(first) and share_a_byte(first, granule) }
+// Returns the free of the lowest held granule that shares a byte with this one. Held granules don't
+// overlap each other, so it can only be the nearest on one side of the address.
+fn Quarantine.lowest_overlap(self, granule: Granule) -> Free? {
+  claim if result is some(first) {
+    @ledger.held.has(first) and share_a_byte(first.granule, granule)
+  }
+
   claim every free in @ledger.held {
     if share_a_byte(free.granule, granule) {
-      result is some(first) and first.address <= free.granule.address
+      result is some(first) and first.granule.address <= free.granule.address
     }
   }
 
   (below, next) = @granules.neighbors(granule.address)
-  if below?.granule is some(held) and granule.address - held.address < held.extent() { return held }
+  if below?.granule is some(held) and granule.address - held.address < held.extent() {
+    return below
+  }
+
   if next?.granule is some(held) and held.address - granule.address < granule.extent() {
-    return held
+    return next
   }
 
   none

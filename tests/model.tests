@@ -1,8 +1,9 @@
 // Compares the library with a plain list that follows the words of SPEC.md and NOTES.md.
 import random
-import /quarantine { Granule, Quarantine, Ticks }
+import /quarantine { Explanation, Granule, Quarantine, Ticks }
 
-data Freed { granule: Granule, site: u64, tick: u64, released_at: u64? = none }
+// `serial` counts the frees, since several may have one tick.
+data Freed { granule: Granule, site: u64, tick: u64, serial: Int, released_at: u64? = none }
 
 // `held` is in the order of the frees, and `remembered` in the order of the releases.
 type Model {
@@ -11,6 +12,7 @@ type Model {
   held: List<Freed> = [],
   history_limit: u64 = 0,
   remembered: List<Freed> = [],
+  free_count: Int = 0,
 }
 
 fn Model.bytes(self) -> i128 { @held.sum(freed => i128(freed.granule.size)) }
@@ -51,6 +53,24 @@ fn Model.forget_extra(edit self) {
   while @remembered.size > @history_limit { @remembered.remove(0) }
 }
 
+fn Model.explain(self, address: u64, tag: u64) -> Explanation? {
+  candidates = (@held + @remembered).filter(freed => {
+    freed.granule.address <= address <= last_byte(freed.granule)
+  })
+
+  matching = candidates.filter(freed => freed.granule.tag == tag)
+  choices = if matching.is_empty() { candidates } else { matching }
+  chosen = try choices.max_by(freed => freed.serial)
+  Explanation {
+    granule: chosen.granule,
+    offset: address - chosen.granule.address,
+    site: chosen.site,
+    freed_at: chosen.tick,
+    released_at: chosen.released_at,
+    matches: matching.size,
+  }
+}
+
 type FakeTicks { count: u64 = 0 }
 
 FakeTicks is Ticks {
@@ -70,7 +90,14 @@ fn free_in_both(edit real: Quarantine, edit model: Model, granule: Granule, site
     expect hold(edit real, granule, site) fails :impossible_size
   } else {
     hold(edit real, granule, site)
-    model.held.push(Freed { granule, site: site else 0, tick: Ticks.count })
+    model.held.push(Freed {
+      granule,
+      site: site else 0,
+      tick: Ticks.count,
+      serial: model.free_count,
+    })
+
+    model.free_count += 1
   }
 }
 
@@ -78,6 +105,10 @@ fn expect_same(real: Quarantine, model: Model) {
   expect real.bytes_held() == model.bytes() and real.count() == model.held.size
   expect model.held.all(freed => real.find(freed.granule.address) == freed.granule)
   expect real.remembered_count() == model.remembered.size
+}
+
+fn expect_same_explanation(real: Quarantine, model: Model, address: u64, tag: u64) {
+  expect real.explain(address, tag) == model.explain(address, tag)
 }
 
 // The numbers are small so that granules overlap, and sizes and ages often land on their limits.
@@ -108,7 +139,12 @@ test "any steps agree with the model" (budget: Small, min_age: Small, steps: Lis
     }
 
     expect_same(real, model)
+    for freed in model.held + model.remembered {
+      expect_same_explanation(real, model, freed.granule.address, freed.granule.tag)
+    }
   }
+
+  for address in u64(0)..22 { expect_same_explanation(real, model, address, 0) }
 }
 
 // Sums and differences of these are near the limits of an Int and a u64, on both sides.
@@ -149,6 +185,11 @@ test "extreme numbers agree with the model" (min_age: Extreme, steps: List<Extre
 
     expect_same(real, model)
     expect Extreme.all.all(address => real.find(address.value) == model.find(address.value))
+    for address in Extreme.all {
+      for tag in Extreme.all {
+        expect_same_explanation(real, model, address.value, tag.value)
+      }
+    }
   }
 }
 
@@ -171,5 +212,30 @@ test "bursts of frees and releases agree with the model" (seed: u64) {
     Ticks.count += u64(rng.below(3))
     for _ in 0..rng.below(40) { expect real.release() == model.release(Ticks.count) }
     expect_same(real, model)
+  }
+}
+
+// A few bytes are freed over and over, with a few tags, so most addresses have several candidates.
+test "explanations of reused bytes and tags agree with the model" (seed: u64) {
+  var real = Quarantine.new(6, 1), model = Model { budget: 6, min_age: 1 }
+  var rng = random.new(seed)
+  for site in u64(1)..100 {
+    if site % 16 == 1 {
+      limit = u64(rng.below(12))
+      expect real.set_history_limit(limit) == model.set_history_limit(limit)
+    }
+
+    granule = Granule {
+      address: u64(rng.below(12)),
+      size: u64(rng.below(6)),
+      tag: u64(rng.below(3)),
+    }
+
+    free_in_both(edit real, edit model, granule, site)
+    Ticks.count += u64(rng.below(2))
+    for _ in 0..rng.below(3) { expect real.release() == model.release(Ticks.count) }
+    for _ in 0..4 {
+      expect_same_explanation(real, model, u64(rng.below(18)), u64(rng.below(4)))
+    }
   }
 }

@@ -126,10 +126,34 @@ static void test_history_limits(void) {
   quarantine_drop_Quarantine(&quarantine);
 }
 
+static void test_explanations_with_no_memory_left(void) {
+  allowed_bytes = 2000 * BYTES_EACH + history_bytes(1000);
+  start(1);
+  if (!quarantine_Quarantine_set_history_limit(&quarantine, 1000)) abort();
+  for (uint64_t n = 0; n < 2000; n++) hold((quarantine_Granule){.address = 0x1000 + n * 16, .size = 16, .tag = 1});
+
+  allowed_bytes = 0;
+  for (uint64_t n = 0; n < 2000; n++) {
+    if (release().address != 0x1000 + n * 16) abort();
+  }
+
+  for (uint64_t n = 0; n < 2000; n++) {
+    quarantine_ExplanationOrNone found = quarantine_Quarantine_explain(&quarantine, 0x1000 + n * 16, 1);
+    if (found.is_some != (n >= 1000)) abort();
+    if (found.is_some && !(found.value.released_at.is_some && found.value.granule.address == 0x1000 + n * 16)) abort();
+  }
+
+  // Neither a limit that's refused nor one of 0 needs any memory.
+  if (quarantine_Quarantine_set_history_limit(&quarantine, quarantine_max_history_limit + 1)) abort();
+  if (!quarantine_Quarantine_set_history_limit(&quarantine, 0)) abort();
+  quarantine_drop_Quarantine(&quarantine);
+}
+
 int main(void) {
   quarantine_use_allocator(&limited);
   test_one_burst(10000);
   test_history_limits();
+  test_explanations_with_no_memory_left();
 
   // The addresses go up, go down, or are scattered.
   uint64_t strides[] = {1, -1, 0x9e3779b97f4a7c15};

@@ -1,12 +1,15 @@
 // Tests the built library through its C header. It's linked with --wrap for getentropy.
 #include <errno.h>
 #include <pthread.h>
+#include <setjmp.h>
 #include <signal.h>
 #include <stdio.h>
 #include <stdlib.h>
 #include <string.h>
+#include <sys/mman.h>
 #include <sys/resource.h>
 #include <sys/wait.h>
+#include <time.h>
 #include <unistd.h>
 
 #include "quarantine.h"
@@ -145,6 +148,82 @@ static void test_impossible_size(void) {
   EXPECT(quarantine_Quarantine_count(&quarantine) == 0);
 }
 
+static void hold_with_site(quarantine_Granule granule, uint64_t site) {
+  EXPECT(quarantine_Quarantine_hold_with_site(&quarantine, &granule, site).kind == quarantine_NothingOrRejection_ok);
+}
+
+static quarantine_Explanation explain(uint64_t address, uint64_t tag) {
+  quarantine_ExplanationOrNone found = quarantine_Quarantine_explain(&quarantine, address, tag);
+  EXPECT(found.is_some);
+  return found.value;
+}
+
+// This leaves out the time that other programs take.
+static double processor_seconds(void) { return (double)clock() / CLOCKS_PER_SEC; }
+
+static void test_largest_history(void) {
+  alarm(60);
+  quarantine_drop_Quarantine(&quarantine);
+  quarantine_Quarantine_new(16000000, 0, &quarantine);
+  EXPECT(quarantine_Quarantine_set_history_limit(&quarantine, 1048576));
+  for (uint64_t n = 0; n < 2000000; n++) hold_with_site((quarantine_Granule){.address = n * 16, .size = 16, .tag = 1}, n);
+  for (int n = 0; n < 1000000; n++) EXPECT(quarantine_Quarantine_release(&quarantine).is_some);
+  EXPECT(!quarantine_Quarantine_release(&quarantine).is_some);
+
+  double start = processor_seconds();
+  for (int i = 0; i < 50; i++) {
+    quarantine_Explanation released = explain(15999999, 1), held = explain(16000000, 1);
+    EXPECT(released.released_at.is_some && released.site == 999999 && released.offset == 15);
+    EXPECT(!held.released_at.is_some && held.site == 1000000 && held.offset == 0);
+  }
+  EXPECT(processor_seconds() - start < 3);
+
+  // The history fills and wraps around. If these calls went through it, they would take hours.
+  for (uint64_t n = 2000000; n < 4000000; n++) {
+    hold_with_site((quarantine_Granule){.address = n * 16, .size = 16, .tag = 1}, n);
+    EXPECT(quarantine_Quarantine_release(&quarantine).is_some);
+  }
+  uint64_t earliest = 3000000 - 1048576;
+  EXPECT(quarantine_Quarantine_remembered_count(&quarantine) == 1048576);
+  EXPECT(explain(earliest * 16, 1).site == earliest);
+  EXPECT(!quarantine_Quarantine_explain(&quarantine, earliest * 16 - 1, 1).is_some);
+
+  // So would these, if each looked at every held granule.
+  EXPECT(quarantine_Quarantine_set_history_limit(&quarantine, 1));
+  for (uint64_t n = 2999999; n < 4000000; n++) EXPECT(explain(n * 16 + n % 16, 1).site == n);
+  alarm(0);
+}
+
+static sigjmp_buf after_fault;
+static quarantine_Explanation fault;
+
+static void explain_fault(int signal, siginfo_t *info, void *context) {
+  (void)signal, (void)context;
+  fault = explain((uintptr_t)info->si_addr, 3);
+  siglongjmp(after_fault, 1);
+}
+
+static void test_explanation_in_a_fault_handler(void) {
+  char *page = mmap(NULL, 4096, PROT_NONE, MAP_PRIVATE | MAP_ANONYMOUS, -1, 0);
+  EXPECT(page != MAP_FAILED && quarantine_Quarantine_set_history_limit(&quarantine, 4));
+  quarantine_Granule granule = {.address = (uintptr_t)page, .size = 4096, .tag = 3};
+  ticks = 5;
+  hold_with_site(granule, UINT64_MAX);
+  ticks = 17;
+  EXPECT(quarantine_Quarantine_release(&quarantine).is_some);
+
+  // Reading this tick would abort.
+  ticks = 0;
+  struct sigaction handler = {.sa_sigaction = explain_fault, .sa_flags = SA_SIGINFO | SA_RESETHAND};
+  EXPECT(sigaction(SIGSEGV, &handler, NULL) == 0);
+  if (sigsetjmp(after_fault, 1) == 0) *(volatile char *)(page + 24) = 1;
+
+  EXPECT(is_same(fault.granule, granule) && fault.offset == 24 && fault.matches == 1);
+  EXPECT(fault.site == UINT64_MAX && fault.freed_at == 5);
+  EXPECT(fault.released_at.is_some && fault.released_at.value == 17);
+  munmap(page, 4096);
+}
+
 static void expect_abort(void (*call)(void), const char *reason) {
   int errors[2], status;
   EXPECT(pipe(errors) == 0);
@@ -238,7 +317,7 @@ static void test_threads_freeing_the_same_granules(void) {
 }
 
 // The accepted frees, in the order in which they got the lock.
-enum { CALLS_EACH = 50000, ADDRESSES = 300 };
+enum { CALLS_EACH = 50000, ADDRESSES = 300, HISTORY_LIMIT = 100 };
 static struct {
   quarantine_Granule granule;
   uint64_t tick;
@@ -265,6 +344,19 @@ static void release_and_check(void) {
   is_held[(released.value.address - nth_granule(0).address) / 16] = false;
 }
 
+// Each free has its own tag, so that finds it for as long as it's held or remembered.
+static void explain_and_check(uint64_t frees_ago) {
+  if (frees_ago >= free_count) return;
+  uint64_t n = free_count - 1 - frees_ago;
+  quarantine_Granule granule = frees[n].granule;
+  quarantine_ExplanationOrNone found = quarantine_Quarantine_explain(&quarantine, granule.address + 15, granule.tag);
+  bool is_known = n + HISTORY_LIMIT >= release_count;
+  EXPECT((found.is_some && found.value.matches == 1) == is_known);
+  if (!is_known) return;
+  EXPECT(is_same(found.value.granule, granule) && found.value.freed_at == frees[n].tick);
+  EXPECT(found.value.released_at.is_some == (n < release_count));
+}
+
 static void *make_mixed_calls(void *first_seed) {
   unsigned seed = (uintptr_t)first_seed;
   pthread_barrier_wait(&starting_line);
@@ -275,6 +367,7 @@ static void *make_mixed_calls(void *first_seed) {
     else if (choice < 4) ticks++;
     else if (choice < 50) free_and_check(n);
     else release_and_check();
+    explain_and_check(n);
     EXPECT(bytes_held() == (free_count - release_count) * 16);
     pthread_mutex_unlock(&lock);
   }
@@ -283,6 +376,7 @@ static void *make_mixed_calls(void *first_seed) {
 
 static void test_threads_freeing_and_releasing(void) {
   budget = BUDGET;
+  EXPECT(quarantine_Quarantine_set_history_limit(&quarantine, HISTORY_LIMIT));
   run_threads(make_mixed_calls);
   EXPECT(release_count > 10 * ADDRESSES);
 }
@@ -295,6 +389,8 @@ int main(void) {
     test_double_free,
     test_scattered_overlaps,
     test_impossible_size,
+    test_largest_history,
+    test_explanation_in_a_fault_handler,
     test_ticks_going_backwards,
     test_threads_freeing_the_same_granules,
     test_threads_freeing_and_releasing,

@@ -5,7 +5,8 @@ bytes held exceed a budget and the oldest has reached a minimum age. A free that
 granule is rejected.
 
 ## Using it
-This builds the library, and runs hosts/c/demo.c, a toy tagging allocator:
+This builds the library, and runs hosts/c/demo.c, a toy tagging allocator whose reports say where and when a
+bad pointer's granule was freed:
 
 ```sh
 stet release quarantine.stet --lib c -o out

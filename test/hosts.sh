@@ -16,7 +16,7 @@ dist/demo > dist/demo.txt
 diff hosts/c/demo.expected dist/demo.txt
 
 compile demo_tests
-dist/demo_tests > /dev/null
+dist/demo_tests
 
 compile tests -Wl,--wrap=getentropy
 dist/tests

@@ -1,10 +1,11 @@
 // A toy tagging allocator that passes its freed granules through the quarantine.
+#include <inttypes.h>
 #include <stdio.h>
 #include <stdlib.h>
 
 #include "quarantine.h"
 
-enum { GRANULE_SIZE = 16, GRANULE_COUNT = 64, TAG_COUNT = 16 };
+enum { GRANULE_SIZE = 16, GRANULE_COUNT = 64, TAG_COUNT = 16, HISTORY_LIMIT = 32 };
 
 typedef struct {
   uintptr_t address;
@@ -30,6 +31,7 @@ static bool is_held(Pointer pointer) { return quarantine_Quarantine_find(&quaran
 
 static void start_allocator(uint64_t budget, uint64_t min_age) {
   quarantine_Quarantine_new(budget, min_age, &quarantine);
+  quarantine_Quarantine_set_history_limit(&quarantine, HISTORY_LIMIT);
   for (size_t slot = GRANULE_COUNT; slot > 0; slot--) free_list[free_count++] = slot - 1;
 }
 
@@ -52,27 +54,51 @@ static Pointer allocate(void) {
   return (Pointer){(uintptr_t)arena[slot], tags[slot]};
 }
 
-static void deallocate(Pointer pointer) {
+// Says where and when a bad pointer's granule was freed. Its tag tells that free from the granule's others.
+static void report_first_free(Pointer pointer) {
+  quarantine_ExplanationOrNone found = quarantine_Quarantine_explain(&quarantine, pointer.address, pointer.tag);
+  if (!found.is_some) {
+    printf("    no free of it is remembered\n");
+    return;
+  }
+
+  quarantine_Explanation first = found.value;
+  printf("    %s at line %" PRIu64 " on tick %" PRIu64, first.matches == 1 ? "first freed" : "perhaps freed", first.site,
+         first.freed_at);
+  if (first.released_at.is_some) printf(", and released on tick %" PRIu64, first.released_at.value);
+  if (first.matches == 0) printf(", but with another tag");
+  if (first.matches > 1) printf(", but %" PRId64 " frees had this tag", first.matches);
+  printf("\n");
+}
+
+// A free's site is the caller's line. A real allocator would use its return address.
+#define deallocate(...) deallocate_at(__VA_ARGS__, __LINE__)
+
+static void deallocate_at(Pointer pointer, uint64_t site) {
   size_t slot = slot_of(pointer.address);
 
-  // The quarantine forgets a granule that it has released, so from then on the allocator has to catch a free.
+  // The quarantine accepts a granule that it has released, even one that it remembers. So from then on the
+  // allocator has to catch a free.
   if (pointer.tag != tags[slot]) {
     printf("  caught: free of granule %zu with a stale tag\n", slot);
+    report_first_free(pointer);
     return;
   }
 
   // Tags wrap around, so a stale one may match. Holding a free granule would put it on the free list twice.
   if (!is_live[slot] && !is_held(pointer)) {
     printf("  caught: free of granule %zu, which is on the free list\n", slot);
+    report_first_free(pointer);
     return;
   }
 
   quarantine_Granule granule = {.address = pointer.address, .size = GRANULE_SIZE, .tag = pointer.tag};
-  quarantine_NothingOrRejection result = quarantine_Quarantine_hold(&quarantine, &granule);
+  quarantine_NothingOrRejection result = quarantine_Quarantine_hold_with_site(&quarantine, &granule, site);
   if (result.kind == quarantine_NothingOrRejection_ok) {
     is_live[slot] = false;
   } else if (result.failed.kind == quarantine_Rejection_double_free) {
     printf("  caught: double free of granule %zu\n", slot);
+    report_first_free(pointer);
   } else {
     printf("  caught: impossible size for granule %zu\n", slot);
   }
@@ -84,6 +110,7 @@ static void store(Pointer pointer, char byte) {
     arena[slot][0] = byte;
   } else {
     printf("  caught: use of granule %zu, which is %s\n", slot, is_held(pointer) ? "in quarantine" : "retagged");
+    report_first_free(pointer);
   }
 }
 
@@ -96,6 +123,7 @@ static void allocate_and_report(void) {
 int main(void) {
   puts("The budget is 64 bytes, and the minimum age is 10 ticks.");
   start_allocator(64, 10);
+  ticks = 100;
 
   puts("A burst of six frees exceeds the budget, but they're all too young:");
   Pointer burst[6];
@@ -118,6 +146,12 @@ int main(void) {
   puts("The dangling pointer is tried again, after its release:");
   store(burst[0], 'x');
   deallocate(burst[0]);
+
+  puts("A granule is reused and freed again, and each of its pointers is traced to its own free:");
+  Pointer reused = allocate();
+  deallocate(reused);
+  store(burst[3], 'x');
+  store(reused, 'x');
 
   quarantine_drop_Quarantine(&quarantine);
   return 0;

@@ -1,4 +1,21 @@
 // Tests the allocator in demo.c, since real ones will be copied from it.
+#include <stdarg.h>
+#include <stdio.h>
+#include <string.h>
+
+// This has the start of what the demo has printed since it was last cleared.
+static char printed[1000];
+
+static void capture(const char *format, ...) {
+  va_list arguments;
+  va_start(arguments, format);
+  size_t size = strlen(printed);
+  vsnprintf(printed + size, sizeof printed - size, format, arguments);
+  va_end(arguments);
+}
+
+#undef printf
+#define printf capture
 #define main run_demo
 #include "demo.c"
 #undef main
@@ -30,9 +47,58 @@ static void test_stale_free_after_the_tags_wrap_around(void) {
   deallocate(other);
   allocate();
 
+  printed[0] = 0;
   deallocate(stale);
+  expect(strstr(printed, "on the free list\n    first freed at line ") != NULL, printed);
   Pointer first = allocate(), second = allocate();
   expect(first.address != second.address, "two allocations share a granule");
+}
+
+// A use and a free of the pointer are each caught, and followed by this line.
+static void expect_report(Pointer pointer, const char *line) {
+  for (int is_free = 0; is_free < 2; is_free++) {
+    printed[0] = 0;
+    if (is_free) deallocate(pointer);
+    else store(pointer, 'x');
+    expect(strncmp(printed, "  caught: ", 10) == 0 && strcmp(strchr(printed, '\n') + 5, line) == 0, printed);
+  }
+}
+
+// With no budget or minimum age, this frees one granule and gets it back with its next tag.
+static Pointer reuse(Pointer pointer, uint64_t site) {
+  deallocate_at(pointer, site);
+  ticks++;
+  return allocate();
+}
+
+static void test_reports(void) {
+  restart(0, 0);
+  ticks = 5;
+  Pointer stale = allocate();
+  deallocate_at(stale, 100);
+  ticks = 7;
+  expect_report(stale, "first freed at line 100 on tick 5\n");
+
+  Pointer current = allocate();
+  for (int i = 1; i < TAG_COUNT; i++) {
+    expect_report(stale, "first freed at line 100 on tick 5, and released on tick 7\n");
+    current = reuse(current, 100 + i);
+  }
+
+  // The tags have wrapped around, so the two pointers can't be told apart.
+  deallocate_at(current, 200);
+  expect_report(stale, "perhaps freed at line 200 on tick 22, but 2 frees had this tag\n");
+
+  // Frees of another granule push this one's out of the history.
+  restart(0, 0);
+  stale = allocate();
+  current = allocate();
+  Pointer second = reuse(stale, 300);
+  reuse(second, 301);
+  for (int i = 1; i < HISTORY_LIMIT; i++) current = reuse(current, 400);
+  expect_report(stale, "perhaps freed at line 301 on tick 23, and released on tick 24, but with another tag\n");
+  reuse(current, 400);
+  expect_report(stale, "no free of it is remembered\n");
 }
 
 static bool is_in_quarantine(size_t slot) {
@@ -71,5 +137,6 @@ int main(void) {
   start_allocator(0, 0);
   for (unsigned seed = 0; seed < 100; seed++) test_any_calls(seed);
   test_stale_free_after_the_tags_wrap_around();
+  test_reports();
   quarantine_drop_Quarantine(&quarantine);
 }

@@ -26,7 +26,13 @@ pub fn History.set_limit(edit self, limit: HistoryLimit) {
 
   var kept = Deque<Release>()
   kept.reserve(limit)
-  for i in max(@releases.size - limit, 0)..@releases.size { kept.push_back(@releases[i]) }
+  first_kept = max(@releases.size - limit, 0)
+  for i in first_kept..@releases.size {
+    invariant kept.items() == @releases.items()[first_kept..i]
+
+    kept.push_back(@releases[i])
+  }
+
   self = History { limit, releases: kept }
 }
 

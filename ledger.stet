@@ -22,6 +22,24 @@ pub proof fn any_shared_byte_counts(a: Granule, b: Granule) {
   claim share_a_byte(a, b) == any byte: u64 { covers(a, byte) and covers(b, byte) }
 }
 
+pub spec fn is_match(free: Free, address: u64, tag: u64) -> Bool {
+  covers(free.granule, address) and free.granule.tag == tag
+}
+
+// A later free explains an address better than an earlier one, unless only the earlier has the tag.
+pub spec fn is_better(later: Free, earlier: Free, address: u64, tag: u64) -> Bool {
+  covers(later.granule, address) and (later.granule.tag == tag or earlier.granule.tag != tag)
+}
+
+// Says whether the chosen release is in the list, with no better one after it.
+pub spec fn is_best(releases: [Release], chosen: Release, address: u64, tag: u64) -> Bool {
+  any i in 0..releases.size {
+    releases[i] == chosen and every j in i + 1..releases.size {
+      not is_better(releases[j].free, chosen.free, address, tag)
+    }
+  }
+}
+
 // It's unique so that no code can keep an earlier ledger, or a blank one, and put that back.
 pub unique type Ledger {
   pub readonly budget: ProofOnly<u64>,

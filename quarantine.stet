@@ -3,7 +3,7 @@
 
 import ./address_map { AddressMap }
 import ./history { History, HistoryLimit, Release }
-import ./ledger { Ledger, covers, share_a_byte }
+import ./ledger { Ledger, covers, is_best, is_better, is_match, share_a_byte }
 
 // A panic would abort the allocator's process.
 must not panic
@@ -56,6 +56,8 @@ pub data Explanation {
   // guess, and 2 or more that the tag has been reused.
   matches: Int,
 }
+
+spec fn Explanation.free(self) -> Free { Free { granule: @granule, site: @site, tick: @freed_at } }
 
 // The most bytes that can be held, which is C's PTRDIFF_MAX.
 export const max_bytes: u64 = (1 << 63) - 1
@@ -165,6 +167,37 @@ export fn Quarantine.find(self, address: u64) -> Granule? {
 // recently freed of those that have the tag, or failing that, of them all. A fault handler may call
 // it, as long as no call is changing the quarantine.
 export fn Quarantine.explain(self, address: u64, tag: u64) -> Explanation? uses nothing {
+  spec held = @ledger.held
+  spec remembered = @ledger.remembered()
+
+  // It's unknown only when nothing covers the address.
+  claim (result is not none)
+    == (held.any(free => covers(free.granule, address))
+      or remembered.any(release => covers(release.free.granule, address)))
+
+  claim if result is some(found) {
+    covers(found.granule, address) and found.granule.address + found.offset == address
+  }
+
+  // It's a real free, with its own release, and no later one is better. Each held granule was freed
+  // after all the remembered ones.
+  claim if result is some(found) {
+    if found.released_at is some(tick) {
+      is_best(remembered, Release { free: found.free(), tick }, address, tag)
+        and every free in held { not is_better(free, found.free(), address, tag) }
+    } else {
+      held.has(found.free())
+    }
+  }
+
+  // It has the tag if any candidate does, and counts those.
+  claim if result is some(found) {
+    (found.granule.tag == tag) == (found.matches > 0)
+      and found.matches
+        == held.count(free => is_match(free, address, tag))
+          + remembered.count(release => is_match(release.free, address, tag))
+  }
+
   claim never allocates
   claim never frees
   claim terminates
@@ -172,12 +205,23 @@ export fn Quarantine.explain(self, address: u64, tag: u64) -> Explanation? uses 
   // Granules are released in the order of their frees, so this goes from the earliest free to the
   // latest.
   var best: Explanation? = none
-  for release in @history.releases {
+  for i, release in @history.releases {
+    invariant (best is not none) == remembered[..i].any(done => covers(done.free.granule, address))
+    invariant (best?.matches else 0)
+      == remembered[..i].count(done => is_match(done.free, address, tag))
+    invariant if best is some(found) {
+      covers(found.granule, address)
+        and found.granule.address + found.offset == address
+        and (found.granule.tag == tag) == (found.matches > 0)
+        and found.released_at is some(tick)
+        and is_best(remembered[..i], Release { free: found.free(), tick }, address, tag)
+    }
+
     consider(edit best, release.free, release.tick, address, tag)
   }
 
-  if @lowest_overlap(Granule { address, size: 1, tag }) is some(held) {
-    consider(edit best, held, none, address, tag)
+  if @lowest_overlap(Granule { address, size: 1, tag }) is some(free) {
+    consider(edit best, free, none, address, tag)
   }
 
   best
@@ -185,6 +229,8 @@ export fn Quarantine.explain(self, address: u64, tag: u64) -> Explanation? uses 
 
 // Updates an explanation with a free that's later than any that it has considered.
 fn consider(edit best: Explanation?, free: Free, released_at: u64?, address: u64, tag: u64) {
+  proved require (best?.matches else 0) <= max_history_limit
+
   granule = free.granule
   if address < granule.address or address - granule.address >= granule.extent() { return }
 

@@ -10,7 +10,7 @@ cd "$copy"
 
 start() {
   echo "$1"
-  for name in package.stet address_map.stet history.stet ledger.stet quarantine.stet README.md hosts test; do
+  for name in package.stet address_map.stet history.stet ledger.stet quarantine.stet README.md hosts proofs test; do
     cp -R "$package/$name" .
   done
 }
@@ -132,6 +132,26 @@ export fn squeeze(edit q: Quarantine) { q.set_budget(0) }
 END
 unproved "Quarantine.set_budget, which nobody may use"
 
+add "Holding a granule with a site that C never gave" <<'END'
+export fn pad(edit q: Quarantine, granule: Granule) { q.hold_with_site(granule, 1) catch _ {} }
+END
+unproved "Quarantine.hold_with_site, which nobody may use"
+
+add "Holding a granule by the function that both frees share" <<'END'
+export fn pad(edit q: Quarantine, granule: Granule) { q.take_in(granule, 1) catch _ {} }
+END
+unproved "claim never uses Quarantine.take_in"
+
+add "Lowering the history limit unasked" <<'END'
+export fn forget(edit q: Quarantine) -> Bool { q.set_history_limit(0) }
+END
+unproved "Quarantine.set_history_limit, which nobody may use"
+
+add "Remembering a release that never happened" <<'END'
+export fn invent(edit q: Quarantine, free: Free) { q.history.add(Release { free, tick: 0 }) }
+END
+unproved '`invent`'
+
 add "Lowering the minimum age" <<'END'
 export fn hurry(edit q: Quarantine) { q.min_age = 0 }
 END
@@ -164,6 +184,12 @@ unproved "this claim is false"
 change "Letting a granule run past the last address" '/granule.extent() - 1 >/d
   s/ or granule.address + granule.size > 1 << 64//'
 unproved "granule.address + granule.size <= 1 << 64"
+
+change "Losing a free's site" 's/@take_in(granule, site)/@take_in(granule, site % 1024)/'
+unproved "Free { granule, site, tick: now }"
+
+change "Explaining by a later free that has another tag" '/if granule.tag != tag and matches > 0/d'
+unproved "(found.granule.tag == tag) == (found.matches > 0)"
 
 # These change release's claim along with its code, so that only the ledger can object.
 change "Releasing at the budget" 's/@total <= @budget/@total < @budget or OLD @total == 0/

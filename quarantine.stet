@@ -205,7 +205,7 @@ export fn Quarantine.explain(self, address: u64, tag: u64) -> Explanation? uses 
   // Granules are released in the order of their frees, so this goes from the earliest free to the
   // latest.
   var best: Explanation? = none
-  for i, release in @history.releases {
+  for i in 0..@history.releases.size {
     invariant (best is not none) == remembered[..i].any(done => covers(done.free.granule, address))
     invariant (best?.matches else 0)
       == remembered[..i].count(done => is_match(done.free, address, tag))
@@ -217,7 +217,11 @@ export fn Quarantine.explain(self, address: u64, tag: u64) -> Explanation? uses 
         and is_best(remembered[..i], Release { free: found.free(), tick }, address, tag)
     }
 
-    consider(edit best, release.free, release.tick, address, tag)
+    // There's always one. A plain loop over the Deque would keep a guard, and quarantine.h would
+    // then warn that this call may stop.
+    if @history.releases.get(i) is some(release) {
+      consider(edit best, release.free, release.tick, address, tag)
+    }
   }
 
   if @lowest_overlap(Granule { address, size: 1, tag }) is some(free) {

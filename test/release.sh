@@ -68,6 +68,9 @@ diff - $out/limits.txt <<'END'
 // - A claim's proof is qualified: if the code that its host hands over keeps to it.
 END
 
+# A fault handler calls this, so it mustn't use the heap, call the host or have any way to stop.
+grep -q '^// Quarantine.explain finishes' $out/quarantine.h || { echo 'explain may not finish.' && exit 1; }
+
 # The proofs stop a method from putting a second quarantine in the place of `self`, but they wouldn't
 # notice any other function that did so. These are the only calls that can change one. Before you add
 # to them, make sure that the new call can't get hold of a second.

@@ -139,16 +139,21 @@ The history takes 56 bytes for each place in its limit, which is 56 MiB at the l
 counts as 4. All of that is taken by `set_history_limit`, before it gives back the old limit's memory, so
 there has to be room for both, even when you lower it. A limit of 0 takes none.
 
-A free and its release together took about this long:
+A free and its release together took about this long, both with no history and with the largest. The times
+varied up to twofold between runs.
 
 | Granules held | Addresses in order | Scattered addresses |
 |-|-|-|
-| A thousand | 0.2 µs | 0.3 µs |
-| A million | 0.3 µs | 2.5 µs |
-| Ten million | 0.9 µs | 4.5 µs |
+| A thousand | 0.15 µs | 0.2 µs |
+| A million | 0.25 µs | 3.5 µs |
+| Ten million | 0.7 µs | 4.5 µs |
 
 A million frees at scattered addresses, and then their release, took two seconds. A free that makes the
 records grow takes time in proportion to their size, which was a tenth of a second on the way to ten million.
+
+An explanation looks at every remembered granule, which took 3 µs for a thousand and 12 ms for 1,048,576.
+Finding the held one adds 0.03 µs with a thousand held, and 2 µs with ten million. Changing the history limit
+takes time in proportion to the new one, which was 30 ms for the largest.
 
 ## What's proved
 These hold for any calls, as long as C keeps to the rules above and those at the top of quarantine.h.

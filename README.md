@@ -2,7 +2,8 @@
 A library for a C allocator, which holds freed granules back from reuse so that a dangling pointer is
 caught instead of aliasing a new allocation. Granules are released oldest first, and only when the
 bytes held exceed a budget and the oldest has reached a minimum age. A free that covers any byte of a held
-granule is rejected.
+granule is rejected. When a tag check faults, it can say which granule that was, and where and when it was
+freed.
 
 ## Using it
 This builds the library, and runs hosts/c/demo.c, a toy tagging allocator whose reports say where and when a
@@ -100,7 +101,7 @@ at 0. Lowering the limit forgets the earliest released first, as does a release 
 it brings nothing back.
 
 A remembered granule isn't held. It adds nothing to `count` or `bytes_held`, and `find` doesn't return it.
-A free that overlaps it is accepted, and doesn't erase it.
+A free that overlaps it isn't a double free on that account, and doesn't erase it.
 
 ### Explaining a fault
 `explain` takes an address, without tag bits, and the pointer's tag. Its candidates are the held and
@@ -159,21 +160,29 @@ takes time in proportion to the new one, which was 30 ms for the largest.
 These hold for any calls, as long as C keeps to the rules above and those at the top of quarantine.h.
 - `release` returns a granule exactly when the bytes held exceed the budget and the oldest granule has
   reached the minimum age. It returns that one. Of those freed in one tick, the first freed is the oldest.
-- No other call lets a granule go, or changes its address, size, tag, age or place in line. So a granule
-  comes back once, as it was freed.
+- No other call lets a granule go, or changes its address, size, tag, site, age or place in line. So a
+  granule comes back once, as it was freed.
 - No byte belongs to two held granules. A free is called a double free exactly when it shares a byte with
   a held granule, and it returns the lowest of those. Any other free is accepted, unless it would run past
   the last address, or the bytes held would pass 2^63 - 1.
 - A rejected free leaves the quarantine unchanged.
 - `find` returns the held granule that starts at the address, and otherwise none.
 - The bytes held always equal the sum of the held granules' sizes.
-- The budget changes only when you call `set_budget`, and the minimum age never does.
+- The budget and the history limit change only when you set them, and the minimum age never does. A history
+  limit is refused exactly when it's above 1,048,576, and then nothing changes.
 - Ages come only from the tick callback, which is read once for each accepted free, and once for each
   `release` that finds the budget exceeded.
-- `hold` and `release` always end. No call panics, unless the ticks go backwards or memory runs out.
+- The remembered granules are the latest released, and never more than the limit. Only a lower limit, or a
+  release into a full history, forgets any.
+- `explain` gives an answer exactly when a held or remembered granule covers the address. It chooses as
+  described above, and gives the offset, the number of matches, and the site and ticks of that very free and
+  release. It reads no tick, asks for no memory and changes nothing.
+- Sites, the history and explanations make no difference to which frees are accepted, what's released, or
+  when a tick is read. What this page says of `hold` is proved of `hold_with_site` too.
+- `hold`, `release` and `explain` always end. No call panics, unless the ticks go backwards or memory runs out.
 
-A function that's added later has to keep the granules, the limits and the time in the same way, whether
-or not it's a method. The rules are in ledger.stet, which only proofs read. The `never uses` claims in
+A function that's added later has to keep the granules, the history, the limits and the time in the same way,
+whether or not it's a method. The rules are in ledger.stet, which only proofs read. The `never uses` claims in
 quarantine.stet and the limits in package.stet keep other code from going around it.
 
 Nor can a method put another quarantine in the place of `self`. **quarantine.h lists that one claim as not
@@ -198,7 +207,11 @@ The C programs in hosts/c/ test the built library with bursts of two million fre
 addresses, budget changes, double frees, ticks that go backwards and threads that share a lock, all with
 `getentropy` failing. They also test that it leaves malloc alone when it's given other memory, that `release`
 needs no memory, and that its records fit in the memory given above, and don't leak or grow under a steady
-load. The demo's allocator is tested with random frees, both good and bad.
+load. The demo's allocator is tested with random frees, both good and bad, and its reports with examples.
+
+The history's memory is only tested too: that it's the size given above, and that `release` needs no more
+when it fills or wraps around. So is the speed of a free, a release and an explanation with the largest history.
+One test calls `explain` from a real fault handler.
 
 test/release.sh runs the commands and the example above, and checks that quarantine.h lists every claim as
 proved, but for the one above. It also preloads the library as part of a program's malloc, on glibc, and

@@ -1,12 +1,17 @@
 # Notes
 
 ## Open questions
-None.
+1. **Should a renewed granule go to the back of the line?** The ticket restarts its age "as if it had only just
+   come in", but doesn't lift rule 2, and none of its cases decides it. So it keeps its place, and the granules
+   that were freed after it wait for it. Say that the minimum age is 10, A and then B are freed at tick 0, and
+   A is renewed at 8. Nothing is released until 18, and then A comes before B. The cost is that a pointer which
+   keeps faulting can stop every release, while the bytes held grow past the budget without limit. Sending A to
+   the back would release B at 10, but rule 2 would have to count a renewal as a free.
 
 ## Rules that must always hold
 1. A granule is released only when the bytes held exceed the budget and it has reached the minimum age.
 2. A granule is never released ahead of one that was freed before it, even in the same tick, and whatever
-   their addresses.
+   their addresses or renewals.
 3. A free that covers a byte of a held granule is rejected. Any rejected free leaves the quarantine unchanged.
 4. The bytes held always equal the sum of the held granules' sizes.
 5. No granule is lost or released twice: it stays held until it's due, and then comes back as it was freed.
@@ -25,12 +30,16 @@ None.
 13. Sites, the history and explanations never change which frees are accepted, what's released, or when a
     tick is read.
 14. An explanation reads no tick, asks for no memory and changes nothing. A release never asks for memory.
+15. A renewed granule is never released until the minimum age has passed since its latest renewal.
+16. A renewal never changes which granules are held or remembered, what an explanation says, or any other
+    granule's age. It asks for no memory.
 
 ## Other rules
 - A granule of size 0 is held like any other, and so is one at address 0.
 - A granule that has been released isn't held, even while it's remembered, so its bytes can be freed again.
 - A free never looks at every held granule. A million at scattered addresses, and their release, take a few
   seconds at most.
+- A renewal never looks at every held granule. A million at scattered addresses take a few seconds at most.
 - An explanation may look at every remembered granule, but never at every held one. A hundred of them take
   under three seconds, with a million of each.
 - The time of a free or a release doesn't depend on the history limit.

@@ -1,7 +1,7 @@
 // Holds an allocator's freed granules back from reuse, so that a dangling pointer is caught instead
 // of aliasing a new allocation.
 
-import ./address_map { AddressMap }
+import ./address_map { AddressMap, Entry }
 import ./history { History, HistoryLimit, Release }
 import ./ledger { Ledger, covers, is_best, is_better, is_match, share_a_byte }
 
@@ -81,6 +81,8 @@ pub type Quarantine {
   granules: AddressMap = AddressMap.new(),
   // The oldest is first.
   queue: Deque<Arrival> = Deque(),
+  // The serial number of the first in the queue. The rest count up from it, and wrap round.
+  first_serial: u64 = 0,
   total: ByteCount = 0,
   last_reading: u64 = 0,
   history: History = History.new(),
@@ -93,9 +95,19 @@ pub type Quarantine {
   claim @queue.size == @ledger.held.size
   claim every i, free in @ledger.held {
     @queue[i] == Arrival { address: free.granule.address, freed_at: free.tick }
-      and @granules.has(free)
+      and @granules.has(Entry {
+        granule: free.granule,
+        site: free.site,
+        serial: @first_serial +% u64(i),
+      })
   }
-  claim every free: Free { @granules.has(free) == @ledger.held.has(free) }
+  claim every entry: Entry {
+    if @granules.has(entry) {
+      @ledger.held.get(place(entry, @first_serial)) is some(free)
+        and free.granule == entry.granule
+        and free.site == entry.site
+    }
+  }
   // The bytes held are the sum of the held granules' sizes.
   claim @total == @granules.bytes()
   claim @total == @ledger.bytes()
@@ -224,7 +236,10 @@ export fn Quarantine.explain(self, address: u64, tag: u64) -> Explanation? uses 
     }
   }
 
-  if @lowest_overlap(Granule { address, size: 1, tag }) is some(free) {
+  // A held granule is always in the queue, and `get` is for the same reason.
+  if @lowest_overlap(Granule { address, size: 1, tag }) is some(entry)
+      and @queue.get(place(entry, @first_serial)) is some(arrival) {
+    free = Free { granule: entry.granule, site: entry.site, tick: arrival.freed_at }
     consider(edit best, free, none, address, tag)
   }
 
@@ -364,8 +379,8 @@ fn Quarantine.take_in(edit self, granule: Granule, site: u64) fails Rejection {
   if granule.extent() - 1 > u64.max_value() - granule.address { fail :impossible_size }
 
   freed_at = @read_ticks()
+  @granules.add(Entry { granule, site, serial: @first_serial +% u64(@queue.size) })
   @queue.push_back(Arrival { address: granule.address, freed_at })
-  @granules.add(Free { granule, site, tick: freed_at })
   @total += granule.size
   @ledger.note_free(granule, site)
 }
@@ -415,6 +430,7 @@ export fn Quarantine.release(edit self) -> Granule? uses Ticks {
   if now - oldest.freed_at < @min_age { return none }
 
   @queue.pop_front()
+  @first_serial = @first_serial +% 1
 
   // The rest move up by one, so they're all younger or as old, and have other addresses.
   prove every i in 0..@queue.size { @queue[i] == (old @queue)[i + 1] }
@@ -422,18 +438,19 @@ export fn Quarantine.release(edit self) -> Granule? uses Ticks {
     kept.address != oldest.address and oldest.freed_at <= kept.freed_at
   }
 
-  free = @granules.remove(oldest.address)
+  entry = @granules.remove(oldest.address)
+  free = Free { granule: entry.granule, site: entry.site, tick: oldest.freed_at }
   @total -= free.granule.size
   @history.add(Release { free, tick: now })
   @ledger.note_release(free.granule)
   free.granule
 }
 
-// Returns the free of the lowest held granule that shares a byte with this one. Held granules don't
-// overlap each other, so it can only be the nearest on one side of the address.
-fn Quarantine.lowest_overlap(self, granule: Granule) -> Free? {
+// Returns the lowest held granule that shares a byte with this one. Held granules don't overlap
+// each other, so it can only be the nearest on one side of the address.
+fn Quarantine.lowest_overlap(self, granule: Granule) -> Entry? {
   claim if result is some(first) {
-    @ledger.held.has(first) and share_a_byte(first.granule, granule)
+    @granules.has(first) and share_a_byte(first.granule, granule)
   }
 
   claim every free in @ledger.held {
@@ -453,6 +470,9 @@ fn Quarantine.lowest_overlap(self, granule: Granule) -> Free? {
 
   none
 }
+
+// Returns a held granule's index in the queue.
+fn place(entry: Entry, first_serial: u64) -> Int { Int.wrap(entry.serial -% first_serial) }
 
 // Returns how many bytes the granule covers.
 fn Granule.extent(self) -> u64 { max(@size, 1) }

@@ -28,15 +28,26 @@ data Stored {
   min_age: u64,
   granules: AddressMap,
   queue: Deque<Arrival>,
+  first_serial: u64,
   total: u64,
   last_reading: u64,
   history: History,
 }
 
 fn stored(quarantine: Quarantine) -> Stored {
-  Quarantine { budget, min_age, granules, queue, total, last_reading, history, ledger: _ } =
-    quarantine
-  Stored { budget, min_age, granules, queue, total, last_reading, history }
+  Quarantine {
+    budget,
+    min_age,
+    granules,
+    queue,
+    first_serial,
+    total,
+    last_reading,
+    history,
+    ledger: _,
+  } = quarantine
+
+  Stored { budget, min_age, granules, queue, first_serial, total, last_reading, history }
 }
 
 test "freed granules are held, and their sizes add up" {
@@ -225,9 +236,26 @@ test "a free keeps its site and tick, and one without a site has site 0" {
   var quarantine = holding([a])
   Ticks.count = 6
   quarantine.hold_with_site(b, site)
-  expect quarantine.granules.get(a.address) == Free { granule: a, site: 0, tick: 5 }
-  expect quarantine.granules.get(b.address) == Free { granule: b, site, tick: 6 }
+  expect quarantine.granules.get(a.address) == Entry { granule: a, site: 0, serial: 0 }
+  expect quarantine.granules.get(b.address) == Entry { granule: b, site, serial: 1 }
+  expect quarantine.queue.map(arrival => arrival.freed_at) == [5, 6]
   expect release_all(edit quarantine) == [a, b]
+}
+
+test "granules keep their places when the serial numbers wrap round" {
+  var quarantine = holding([])
+  quarantine.first_serial = u64.max_value() - each(0, 1, 2)
+  for granule in [a, b, c] {
+    Ticks.count = granule.tag
+    quarantine.hold(granule)
+  }
+
+  expect quarantine.release() == a
+  for granule in [b, c] {
+    expect quarantine.explain(granule.address, 0)?.freed_at == granule.tag
+  }
+
+  expect release_all(edit quarantine) == [b, c]
 }
 
 test "a free with a site is rejected like any other, and changes nothing" {

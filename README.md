@@ -1,9 +1,9 @@
 # quarantine
 A library for a C allocator, which holds freed granules back from reuse so that a dangling pointer is
-caught instead of aliasing a new allocation. Granules are released oldest first, and only when the
-bytes held exceed a budget and the oldest has reached a minimum age. A free that covers any byte of a held
-granule is rejected. When a tag check faults, it can say which granule that was, and where and when it was
-freed.
+caught instead of aliasing a new allocation. Granules are released in the order of their frees, and only
+when the bytes held exceed a budget and the first in line has reached a minimum age. A free that covers any
+byte of a held granule is rejected. When a tag check faults, it can say which granule that was, and where and
+when it was freed, and can start that granule's age again.
 
 ## Using it
 This builds the library, and runs hosts/c/demo.c, a toy tagging allocator whose reports say where and when a
@@ -62,7 +62,8 @@ double free
 | `new(budget, min_age, &q)` | Makes an empty quarantine. |
 | `hold(&q, &granule)` | Takes in a freed granule. For a double free, it returns the held granule as it was first freed. |
 | `hold_with_site(&q, &granule, site)` | Does the same, and stores a site: any 64-bit number, such as a return address. `hold` stores 0. |
-| `release(&q)` | Returns the oldest granule if it may be reused, and moves it to the history. |
+| `renew(&q, address)` | Starts the age of the held granule that covers an address again, and returns that granule. |
+| `release(&q)` | Returns the earliest freed granule if it may be reused, and moves it to the history. |
 | `set_budget(&q, budget)` | Changes the budget for the calls that follow. |
 | `set_history_limit(&q, limit)` | Sets how many released granules are remembered. Above 1,048,576, it returns false and changes nothing. |
 | `find(&q, address)` | Returns the held granule that starts at an address. |
@@ -120,7 +121,24 @@ It reads no tick, asks for no memory and changes nothing, so a fault handler may
 it mustn't overlap one that changes the quarantine, on another thread or in the code that the signal
 interrupted. It knows nothing of allocations, so it also explains an address that's in use again.
 
+### Renewing a granule
+A fault shows that a dangling pointer is still about. If you carry on after it, `renew` keeps its granule
+from reuse for another minimum age. It takes any byte that the granule covers, without tag bits.
+- **If a held granule covers the address,** it reads the tick once, and returns that granule as it was freed.
+  The granule's age starts again from that tick. You can renew it any number of times, and the latest counts.
+- **If none does,** `is_some` is false, no tick is read and nothing changes. A remembered granule isn't
+  brought back.
+
+Nothing else changes, so `explain` still gives the site and the tick of the free. **The granule also keeps its
+place in line, so those that were freed after it wait for it,** however old they are.
+
+It asks for no memory, so a fault handler may call it, if your tick callback is safe to call there. It changes
+the quarantine, so it mustn't overlap any other call on it, on another thread or in the code that the signal
+interrupted.
+
 ### Limits
+- **A granule that's renewed again and again stops all releases,** once it's first in line. The bytes held
+  and the records then grow with every free, whatever the budget. So limit how often you renew one.
 - **A tick reading that goes back aborts the process,** and so does a counter that wraps round. One that
   jumps ahead is believed, and makes granules old sooner.
 - **Nothing empties the quarantine early,** even when memory is short. A budget of 0 still keeps young
@@ -132,7 +150,7 @@ interrupted. It knows nothing of allocations, so it also explains an address tha
   process.** The budget counts only the granules' sizes, so those of size 0 never exceed it.
 
 ### Memory and time
-The records take up to 210 bytes for each granule at the peak, so set aside that much, and more for your
+The records take up to 240 bytes for each granule at the peak, so set aside that much, and more for your
 allocator's rounding and gaps. The first granule counts as two. The budget doesn't include the records.
 `release` gives some of their memory back, and never asks for more.
 

@@ -48,6 +48,8 @@ pub unique type Ledger {
   pub readonly now: ProofOnly<u64>,
   // The frees that have been accepted and not yet released, in the order that they were made.
   pub readonly held: ProofOnly<List<Free>>,
+  // For each of those, the tick of its latest renewal, or else of its free.
+  pub readonly aged_from: ProofOnly<List<u64>>,
   // Every release there has been, in order.
   pub readonly released: ProofOnly<List<Release>>,
   pub readonly history_limit: ProofOnly<Size>,
@@ -55,6 +57,7 @@ pub unique type Ledger {
   pub readonly remembered_count: ProofOnly<Size>,
 }
   claim @remembered_count <= @history_limit and @remembered_count <= @released.size
+  claim @aged_from.size == @held.size
   // No byte belongs to two held granules, or two allocations would come to share it.
   claim every j in 0..@held.size {
     every i in 0..j { not share_a_byte(@held[i].granule, @held[j].granule) }
@@ -66,6 +69,7 @@ pub fn Ledger.new(budget: u64, min_age: u64) -> Ledger {
     min_age: proof_only(min_age),
     now: proof_only(0),
     held: proof_only([]),
+    aged_from: proof_only([]),
     released: proof_only([]),
     history_limit: proof_only(0),
     remembered_count: proof_only(0),
@@ -103,6 +107,14 @@ pub fn Ledger.note_free(edit self, granule: Granule, site: u64) {
   proved require granule.address + granule.size <= 1 << 64
 
   @held = proof_only(@held + [Free { granule, site, tick: @now }])
+  @aged_from = proof_only(@aged_from + [@now])
+}
+
+// Only that granule's age changes, and it keeps its place in line.
+pub fn Ledger.note_renewal(edit self, index: Int) {
+  proved require 0 <= index < @held.size
+
+  @aged_from = proof_only(@aged_from[..index] + [@now] + @aged_from[index + 1..])
 }
 
 pub fn Ledger.note_release(edit self, granule: Granule) {
@@ -113,8 +125,10 @@ pub fn Ledger.note_release(edit self, granule: Granule) {
   // young.
   proved require @bytes() > @budget
   proved require @held[0].tick + @min_age <= @now
+  proved require @aged_from[0] + @min_age <= @now
 
   @released = proof_only(@released + [Release { free: @held[0], tick: @now }])
   @remembered_count = proof_only(min(@remembered_count + 1, @history_limit))
   @held = proof_only(@held[1..])
+  @aged_from = proof_only(@aged_from[1..])
 }

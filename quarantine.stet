@@ -15,12 +15,18 @@ claim never uses Ledger.note_budget except [Quarantine.set_budget]
 claim never uses Ledger.note_history_limit except [Quarantine.set_history_limit]
 claim never uses Ledger.note_free except [Quarantine.take_in]
 claim never uses Quarantine.take_in except [Quarantine.hold, Quarantine.hold_with_site]
+claim never uses Ledger.note_renewal except [Quarantine.renew]
 claim never uses Ledger.note_release except [Quarantine.release]
 claim never uses Ledger.note_reading except [Quarantine.read_ticks]
 
-// Every reading is remembered, and only a free or a release takes one.
+// Every reading is remembered, and only a free, a renewal or a release takes one.
 claim never uses Ticks.now except [Quarantine.read_ticks]
-claim never uses Quarantine.read_ticks except [Quarantine.take_in, Quarantine.release]
+
+claim never uses Quarantine.read_ticks except [
+  Quarantine.take_in,
+  Quarantine.renew,
+  Quarantine.release,
+]
 
 // The host defines this. It mustn't call the quarantine, or an allocator that does.
 pub port Ticks {
@@ -71,15 +77,15 @@ claim max_history_limit == 1_048_576
 
 type ByteCount = u64 where it <= max_bytes
 
-// A held granule's place in line.
-data Arrival { address: u64, freed_at: u64 }
+// A held granule's place in line. Its age counts from its latest renewal, or else from its free.
+data Arrival { address: u64, freed_at: u64, aged_from: u64 }
 
 // The granules that are being held back. Calls on one quarantine mustn't overlap.
 pub type Quarantine {
   budget: u64,
   min_age: u64,
   granules: AddressMap = AddressMap.new(),
-  // The oldest is first.
+  // The earliest freed is first, even if it has been renewed.
   queue: Deque<Arrival> = Deque(),
   // The serial number of the first in the queue. The rest count up from it, and wrap round.
   first_serial: u64 = 0,
@@ -91,10 +97,11 @@ pub type Quarantine {
   // The limits are the ones that the caller gave, and the time is the one that the host gave.
   claim @budget == @ledger.budget and @min_age == @ledger.min_age and @last_reading == @ledger.now
   // What's held is just what was freed and hasn't been released. It's in the order of the frees,
-  // and each granule has the address, size, tag, site and tick of its free.
+  // and each granule has the address, size, tag, site and tick of its free, and the right age.
   claim @queue.size == @ledger.held.size
   claim every i, free in @ledger.held {
-    @queue[i] == Arrival { address: free.granule.address, freed_at: free.tick }
+    aged_from = @ledger.aged_from[i]
+    @queue[i] == Arrival { address: free.granule.address, freed_at: free.tick, aged_from }
       and @granules.has(Entry {
         granule: free.granule,
         site: free.site,
@@ -117,16 +124,17 @@ pub type Quarantine {
   claim every i in 0..@queue.size {
     every j in i + 1..@queue.size { @queue[i].address != @queue[j].address }
   }
-  // The queue is in order of age, and nothing in it is from the future.
+  // The queue is in the order of the frees' ticks, and nothing in it is from the future.
   claim every i in 0..@queue.size {
     every j in i + 1..@queue.size { @queue[i].freed_at <= @queue[j].freed_at }
   }
-  claim every arrival in @queue { arrival.freed_at <= @last_reading }
+  claim every arrival in @queue { arrival.freed_at <= arrival.aged_from <= @last_reading }
   // What's remembered is the latest releases, each with its own free, up to the caller's limit.
   claim @history.limit == @ledger.history_limit
   claim @history.releases.items() == @ledger.remembered()
-  // No method puts another quarantine, with its own ledger, in this one's place. Only a free and
-  // a release may read the ticks, and they claim just what they do to the granules and the time.
+  // No method puts another quarantine, with its own ledger, in this one's place. Only a free, a
+  // renewal and a release may read the ticks, and they claim just what they do to the granules and
+  // the time.
   claim every method except [set_budget, set_history_limit] {
     @budget == old @budget
       and @min_age == old @min_age
@@ -315,7 +323,8 @@ export fn Quarantine.hold(edit self, granule: Granule) fails Rejection uses Tick
     last Ticks.now returned now
       and @last_reading == now
       and @queue.items()
-        == old @queue.items() + [Arrival { address: granule.address, freed_at: now }]
+        == old @queue.items()
+          + [Arrival { address: granule.address, freed_at: now, aged_from: now }]
       and @ledger.held == old @ledger.held + [Free { granule, site: 0, tick: now }]
   }
 
@@ -357,7 +366,8 @@ export fn Quarantine.hold_with_site(edit self, granule: Granule, site: u64) fail
     last Ticks.now returned now
       and @last_reading == now
       and @queue.items()
-        == old @queue.items() + [Arrival { address: granule.address, freed_at: now }]
+        == old @queue.items()
+          + [Arrival { address: granule.address, freed_at: now, aged_from: now }]
       and @ledger.held == old @ledger.held + [Free { granule, site, tick: now }]
   }
 
@@ -380,21 +390,34 @@ fn Quarantine.take_in(edit self, granule: Granule, site: u64) fails Rejection {
 
   freed_at = @read_ticks()
   @granules.add(Entry { granule, site, serial: @first_serial +% u64(@queue.size) })
-  @queue.push_back(Arrival { address: granule.address, freed_at })
+  @queue.push_back(Arrival { address: granule.address, freed_at, aged_from: freed_at })
   @total += granule.size
   @ledger.note_free(granule, site)
 }
 
-// Releases the oldest granule if the bytes held exceed the budget and it has reached the minimum
-// age. On every allocation, call this until it returns none, and put each granule on a free list.
+// Starts the age of the held granule that covers an address again, and returns that granule. It
+// keeps its place in line, so those that were freed after it wait for it. This asks for no memory,
+// so a fault handler may call it, as long as no other call is using the quarantine.
+export fn Quarantine.renew(edit self, address: u64) -> Granule? uses Ticks {
+  entry = try @lowest_overlap(Granule { address, size: 1, tag: 0 })
+  index = place(entry, @first_serial)
+  now = @read_ticks()
+  @queue[index].aged_from = now
+  @ledger.note_renewal(index)
+  entry.granule
+}
+
+// Releases the earliest freed granule if the bytes held exceed the budget and it has reached the
+// minimum age. On every allocation, call this until it returns none, and put each granule on a free
+// list.
 export fn Quarantine.release(edit self) -> Granule? uses Ticks {
-  // Within the budget, nothing happens. Over it, the answer depends on the oldest granule's age.
+  // Within the budget, nothing happens. Over it, the answer depends on the first granule's age.
   claim if old @total <= @budget {
     result is none and identical(self, old self) and Ticks.now never called
   } else {
     last Ticks.now returned now
       and @last_reading == now
-      and (result is not none) == (old @queue[0].freed_at + @min_age <= now)
+      and (result is not none) == (old @queue[0].aged_from + @min_age <= now)
   }
 
   // What's released is the first in the queue, as it was freed, and everything else stays.
@@ -427,12 +450,12 @@ export fn Quarantine.release(edit self) -> Granule? uses Ticks {
 
   now = @read_ticks()
   oldest = @queue[0]
-  if now - oldest.freed_at < @min_age { return none }
+  if now - oldest.aged_from < @min_age { return none }
 
   @queue.pop_front()
   @first_serial = @first_serial +% 1
 
-  // The rest move up by one, so they're all younger or as old, and have other addresses.
+  // The rest move up by one, so they were all freed no earlier, and have other addresses.
   prove every i in 0..@queue.size { @queue[i] == (old @queue)[i + 1] }
   prove every kept in @queue {
     kept.address != oldest.address and oldest.freed_at <= kept.freed_at

@@ -255,6 +255,9 @@ test "granules keep their places when the serial numbers wrap round" {
     expect quarantine.explain(granule.address, 0)?.freed_at == granule.tag
   }
 
+  Ticks.count = 5
+  expect quarantine.renew(c.address) == c
+  expect quarantine.queue.map(arrival => arrival.aged_from) == [2, 5]
   expect release_all(edit quarantine) == [b, c]
 }
 
@@ -295,4 +298,13 @@ test "a remembered granule isn't held, and stays remembered when its bytes are f
   expect quarantine.find(a.address) is none
   quarantine.hold(a)
   expect remembered(quarantine) == [a]
+}
+
+test "renewing an address that isn't held reads no tick, and changes nothing" {
+  var quarantine = holding([a, b])
+  expect quarantine.set_history_limit(4) and quarantine.release() == a
+  before = stored(quarantine)
+  Ticks.count = 5
+  expect quarantine.renew(each(0, a.address, b.address - 1, b.address + b.size)) is none
+  expect stored(quarantine) == before and Ticks.now.calls.size == 3
 }

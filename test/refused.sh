@@ -197,7 +197,7 @@ change "Releasing at the budget" 's/@total <= @budget/@total < @budget or OLD @t
 unproved "@bytes() > @budget"
 
 change "Releasing a tick early" 's/+ @min_age <= now/+ @min_age <= now + 1/
-  s/now - oldest.freed_at < @min_age/@min_age > 0 and now - oldest.freed_at < @min_age - 1/'
+  s/now - oldest.aged_from < @min_age/@min_age > 0 and now - oldest.aged_from < @min_age - 1/'
 unproved "@held[0].tick + @min_age <= @now"
 
 echo "Each edit that breaks a rule was refused."

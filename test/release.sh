@@ -82,6 +82,7 @@ quarantine_Quarantine_set_budget(quarantine_Quarantine *self, uint64_t budget)
 quarantine_Quarantine_set_history_limit(quarantine_Quarantine *self, uint64_t limit)
 quarantine_Quarantine_hold(quarantine_Quarantine *self, const quarantine_Granule *granule)
 quarantine_Quarantine_hold_with_site(quarantine_Quarantine *self, const quarantine_Granule *granule, uint64_t site)
+quarantine_Quarantine_renew(quarantine_Quarantine *self, uint64_t address)
 quarantine_Quarantine_release(quarantine_Quarantine *self)
 quarantine_drop_Quarantine(quarantine_Quarantine *value)
 END

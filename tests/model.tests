@@ -3,7 +3,14 @@ import random
 import /quarantine { Explanation, Granule, Quarantine, Ticks }
 
 // `serial` counts the frees, since several may have one tick.
-data Freed { granule: Granule, site: u64, tick: u64, serial: Int, released_at: u64? = none }
+data Freed {
+  granule: Granule,
+  site: u64,
+  tick: u64,
+  serial: Int,
+  renewed_at: u64? = none,
+  released_at: u64? = none,
+}
 
 // `held` is in the order of the frees, and `remembered` in the order of the releases.
 type Model {
@@ -31,9 +38,20 @@ fn Model.lowest_overlap(self, granule: Granule) -> Granule? {
   overlaps.min_by(held => held.address)
 }
 
+fn Model.renew(edit self, address: u64, now: u64) -> Granule? {
+  for edit freed in @held {
+    if freed.granule.address <= address <= last_byte(freed.granule) {
+      freed.renewed_at = now
+      return freed.granule
+    }
+  }
+
+  none
+}
+
 fn Model.release(edit self, now: u64) -> Granule? {
   oldest = try @held.first()
-  is_old_enough = i128(oldest.tick) + @min_age <= now
+  is_old_enough = i128(oldest.renewed_at else oldest.tick) + @min_age <= now
   if @bytes() <= @budget or not is_old_enough { return none }
 
   freed = @held.remove(0)
@@ -101,6 +119,10 @@ fn free_in_both(edit real: Quarantine, edit model: Model, granule: Granule, site
   }
 }
 
+fn renew_in_both(edit real: Quarantine, edit model: Model, address: u64) {
+  expect real.renew(address) == model.renew(address, Ticks.count)
+}
+
 fn expect_same(real: Quarantine, model: Model) {
   expect real.bytes_held() == model.bytes() and real.count() == model.held.size
   expect model.held.all(freed => real.find(freed.granule.address) == freed.granule)
@@ -117,6 +139,7 @@ type Address = u64 where it < 16
 
 type Step =
   | free(Address, Small, u64, u64?)
+  | renew(Address)
   | release
   | wait(Small)
   | set_budget(Small)
@@ -128,6 +151,7 @@ test "any steps agree with the model" (budget: Small, min_age: Small, steps: Lis
     match step {
       :free(address, size, tag, site) =>
         free_in_both(edit real, edit model, Granule { address, size, tag }, site)
+      :renew(address) => renew_in_both(edit real, edit model, address)
       :release => expect real.release() == model.release(Ticks.count)
       :wait(ticks) => Ticks.count += ticks
       :set_budget(bytes) => {
@@ -160,6 +184,7 @@ table Extreme  | value: u64 {
 
 type ExtremeStep =
   | free(Extreme, Extreme, Extreme, Extreme?)
+  | renew(Extreme)
   | release
   | wait_until(Extreme)
   | set_budget(Extreme)
@@ -173,6 +198,7 @@ test "extreme numbers agree with the model" (min_age: Extreme, steps: List<Extre
         granule = Granule { address: address.value, size: size.value, tag: tag.value }
         free_in_both(edit real, edit model, granule, site?.value)
       }
+      :renew(address) => renew_in_both(edit real, edit model, address.value)
       :release => expect real.release() == model.release(Ticks.count)
       :wait_until(tick) => Ticks.count = max(Ticks.count, tick.value)
       :set_budget(bytes) => {
@@ -237,5 +263,28 @@ test "explanations of reused bytes and tags agree with the model" (seed: u64) {
     for _ in 0..4 {
       expect_same_explanation(real, model, u64(rng.below(18)), u64(rng.below(4)))
     }
+  }
+}
+
+// The queue grows and wraps around, and granules are renewed at every place in it.
+test "renewals among bursts of frees and releases agree with the model" (seed: u64) {
+  var real = Quarantine.new(20, 3), model = Model { budget: 20, min_age: 3 }
+  var rng = random.new(seed)
+  expect real.set_history_limit(8) == model.set_history_limit(8)
+  for site in u64(0)..40 {
+    for _ in 0..rng.below(12) {
+      granule = Granule { address: u64(rng.below(200)), size: u64(rng.below(6)), tag: site % 3 }
+      free_in_both(edit real, edit model, granule, site)
+    }
+
+    Ticks.count += u64(rng.below(3))
+    for _ in 0..rng.below(8) {
+      address = u64(rng.below(200))
+      renew_in_both(edit real, edit model, address)
+      expect_same_explanation(real, model, address, u64(rng.below(3)))
+    }
+
+    for _ in 0..rng.below(16) { expect real.release() == model.release(Ticks.count) }
+    expect_same(real, model)
   }
 }

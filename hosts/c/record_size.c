@@ -1,7 +1,10 @@
 // Gives the library just the memory that README.md says its records and its history take, which
 // test/hosts.sh passes in as BYTES_EACH and HISTORY_BYTES_EACH. If it needs more, it aborts with "Memory".
+#include <pthread.h>
 #include <stdlib.h>
 #include <string.h>
+#include <time.h>
+#include <unistd.h>
 
 #include "quarantine.h"
 
@@ -41,7 +44,12 @@ static void *resize_block(void *block, size_t size) {
 static const quarantine_Allocator limited = {
   .allocate = allocate_block, .allocate_zeros = allocate_block, .resize = resize_block, .release = free_block};
 
-uint64_t quarantine_Ticks_now(uint64_t previous) { return previous; }
+static uint64_t ticks;
+
+uint64_t quarantine_Ticks_now(uint64_t previous) {
+  (void)previous;
+  return ticks;
+}
 
 static quarantine_Quarantine quarantine;
 
@@ -149,11 +157,54 @@ static void test_explanations_with_no_memory_left(void) {
   quarantine_drop_Quarantine(&quarantine);
 }
 
+enum { RENEWED = 1000000 };
+
+static quarantine_Granule scattered_granule(uint64_t n) {
+  return (quarantine_Granule){.address = n * 0x9e3779b97f4a7c15 * 16, .size = 16, .tag = n};
+}
+
+static void expect_granule(quarantine_GranuleOrNone found, quarantine_Granule granule) {
+  if (!found.is_some || memcmp(&found.value, &granule, sizeof granule) != 0) abort();
+}
+
+static void *renew_every_granule(void *unused) {
+  for (uint64_t n = 0; n < RENEWED; n++) {
+    quarantine_Granule granule = scattered_granule(n);
+    expect_granule(quarantine_Quarantine_renew(&quarantine, granule.address + 15), granule);
+  }
+  return unused;
+}
+
+static void test_renewals_with_no_memory_left(void) {
+  alarm(60);
+  allowed_bytes = (size_t)RENEWED * BYTES_EACH;
+  quarantine_Quarantine_new(0, 10, &quarantine);
+  for (uint64_t n = 0; n < RENEWED; n++) hold(scattered_granule(n));
+
+  // A fault may be a thread's first reason to call the library. The time is the processor's, which leaves
+  // out other programs.
+  allowed_bytes = 0;
+  ticks = 5;
+  clock_t start = clock();
+  pthread_t thread;
+  if (pthread_create(&thread, NULL, renew_every_granule, NULL) != 0 || pthread_join(thread, NULL) != 0) abort();
+  if (clock() - start > 5 * CLOCKS_PER_SEC) abort();
+
+  ticks = 14;
+  if (quarantine_Quarantine_release(&quarantine).is_some) abort();
+  ticks = 15;
+  for (uint64_t n = 0; n < RENEWED; n++) expect_granule(quarantine_Quarantine_release(&quarantine), scattered_granule(n));
+  if (quarantine_Quarantine_count(&quarantine) != 0) abort();
+  quarantine_drop_Quarantine(&quarantine);
+  alarm(0);
+}
+
 int main(void) {
   quarantine_use_allocator(&limited);
   test_one_burst(10000);
   test_history_limits();
   test_explanations_with_no_memory_left();
+  test_renewals_with_no_memory_left();
 
   // The addresses go up, go down, or are scattered.
   uint64_t strides[] = {1, -1, 0x9e3779b97f4a7c15};

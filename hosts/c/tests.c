@@ -224,6 +224,29 @@ static void test_explanation_in_a_fault_handler(void) {
   munmap(page, 4096);
 }
 
+static void renew_fault(int signal, siginfo_t *info, void *context) {
+  (void)signal, (void)context;
+  EXPECT(quarantine_Quarantine_renew(&quarantine, (uintptr_t)info->si_addr).is_some);
+  siglongjmp(after_fault, 1);
+}
+
+static void test_renewal_in_a_fault_handler(void) {
+  char *page = mmap(NULL, 4096, PROT_NONE, MAP_PRIVATE | MAP_ANONYMOUS, -1, 0);
+  EXPECT(page != MAP_FAILED);
+  hold_with_site((quarantine_Granule){.address = (uintptr_t)page, .size = 4096, .tag = 3}, 0);
+
+  ticks = 50;
+  struct sigaction handler = {.sa_sigaction = renew_fault, .sa_flags = SA_SIGINFO | SA_RESETHAND};
+  EXPECT(sigaction(SIGSEGV, &handler, NULL) == 0);
+  if (sigsetjmp(after_fault, 1) == 0) *(volatile char *)(page + 24) = 1;
+
+  ticks = 59;
+  EXPECT(!quarantine_Quarantine_release(&quarantine).is_some);
+  ticks = 60;
+  EXPECT(quarantine_Quarantine_release(&quarantine).is_some);
+  munmap(page, 4096);
+}
+
 static void expect_abort(void (*call)(void), const char *reason) {
   int errors[2], status;
   EXPECT(pipe(errors) == 0);
@@ -245,6 +268,7 @@ static void expect_abort(void (*call)(void), const char *reason) {
 }
 
 static void hold_another(void) { hold(nth_granule(101)); }
+static void renew_one(void) { quarantine_Quarantine_renew(&quarantine, nth_granule(0).address); }
 static void release_one(void) { quarantine_Quarantine_release(&quarantine); }
 
 static void test_ticks_going_backwards(void) {
@@ -255,6 +279,7 @@ static void test_ticks_going_backwards(void) {
   // This is later than every free, so only the last reading shows that it's wrong.
   ticks = 7;
   expect_abort(hold_another, "Ticks.now");
+  expect_abort(renew_one, "Ticks.now");
   expect_abort(release_one, "Ticks.now");
 }
 
@@ -320,7 +345,7 @@ static void test_threads_freeing_the_same_granules(void) {
 enum { CALLS_EACH = 50000, ADDRESSES = 300, HISTORY_LIMIT = 100 };
 static struct {
   quarantine_Granule granule;
-  uint64_t tick;
+  uint64_t tick, aged_from;
 } frees[THREADS * CALLS_EACH];
 static uint64_t free_count, release_count, budget;
 static bool is_held[ADDRESSES];
@@ -332,11 +357,22 @@ static void free_and_check(uint64_t n) {
   if (is_held[n]) return;
   is_held[n] = true;
   frees[free_count].granule = granule;
+  frees[free_count].aged_from = ticks;
   frees[free_count++].tick = ticks;
 }
 
+static void renew_and_check(uint64_t n) {
+  quarantine_GranuleOrNone renewed = quarantine_Quarantine_renew(&quarantine, nth_granule(n).address + n % 16);
+  EXPECT(renewed.is_some == is_held[n]);
+  if (!is_held[n]) return;
+  uint64_t place = release_count;
+  while (frees[place].granule.address != nth_granule(n).address) place++;
+  EXPECT(is_same(renewed.value, frees[place].granule));
+  frees[place].aged_from = ticks;
+}
+
 static void release_and_check(void) {
-  bool is_due = (free_count - release_count) * 16 > budget && frees[release_count].tick + MIN_AGE <= ticks;
+  bool is_due = (free_count - release_count) * 16 > budget && frees[release_count].aged_from + MIN_AGE <= ticks;
   quarantine_GranuleOrNone released = quarantine_Quarantine_release(&quarantine);
   EXPECT(released.is_some == is_due);
   if (!is_due) return;
@@ -365,6 +401,7 @@ static void *make_mixed_calls(void *first_seed) {
     pthread_mutex_lock(&lock);
     if (choice < 1) quarantine_Quarantine_set_budget(&quarantine, budget = n * 8);
     else if (choice < 4) ticks++;
+    else if (choice < 6) renew_and_check(n);
     else if (choice < 50) free_and_check(n);
     else release_and_check();
     explain_and_check(n);
@@ -391,6 +428,7 @@ int main(void) {
     test_impossible_size,
     test_largest_history,
     test_explanation_in_a_fault_handler,
+    test_renewal_in_a_fault_handler,
     test_ticks_going_backwards,
     test_threads_freeing_the_same_granules,
     test_threads_freeing_and_releasing,

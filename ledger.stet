@@ -40,6 +40,9 @@ pub spec fn is_best(releases: [Release], chosen: Release, address: u64, tag: u64
   }
 }
 
+// A dangling pointer to this address was seen at this tick, while a held granule covered it.
+pub data Renewal { address: u64, tick: u64 }
+
 // It's unique so that no code can keep an earlier ledger, or a blank one, and put that back.
 pub unique type Ledger {
   pub readonly budget: ProofOnly<u64>,
@@ -50,6 +53,8 @@ pub unique type Ledger {
   pub readonly held: ProofOnly<List<Free>>,
   // For each of those, the tick of its latest renewal, or else of its free.
   pub readonly aged_from: ProofOnly<List<u64>>,
+  // Every renewal there has been.
+  pub readonly renewals: ProofOnly<List<Renewal>>,
   // Every release there has been, in order.
   pub readonly released: ProofOnly<List<Release>>,
   pub readonly history_limit: ProofOnly<Size>,
@@ -58,6 +63,12 @@ pub unique type Ledger {
 }
   claim @remembered_count <= @history_limit and @remembered_count <= @released.size
   claim @aged_from.size == @held.size
+  // No granule's age counts from before a renewal of one of its bytes.
+  claim every renewal in @renewals {
+    renewal.tick <= @now and every i, free in @held {
+      if covers(free.granule, renewal.address) { renewal.tick <= @aged_from[i] }
+    }
+  }
   // No byte belongs to two held granules, or two allocations would come to share it.
   claim every j in 0..@held.size {
     every i in 0..j { not share_a_byte(@held[i].granule, @held[j].granule) }
@@ -70,6 +81,7 @@ pub fn Ledger.new(budget: u64, min_age: u64) -> Ledger {
     now: proof_only(0),
     held: proof_only([]),
     aged_from: proof_only([]),
+    renewals: proof_only([]),
     released: proof_only([]),
     history_limit: proof_only(0),
     remembered_count: proof_only(0),
@@ -111,9 +123,10 @@ pub fn Ledger.note_free(edit self, granule: Granule, site: u64) {
 }
 
 // Only that granule's age changes, and it keeps its place in line.
-pub fn Ledger.note_renewal(edit self, index: Int) {
-  proved require 0 <= index < @held.size
+pub fn Ledger.note_renewal(edit self, index: Int, address: u64) {
+  proved require 0 <= index < @held.size and covers(@held[index].granule, address)
 
+  @renewals = proof_only(@renewals + [Renewal { address, tick: @now }])
   @aged_from = proof_only(@aged_from[..index] + [@now] + @aged_from[index + 1..])
 }
 
@@ -126,6 +139,11 @@ pub fn Ledger.note_release(edit self, granule: Granule) {
   proved require @bytes() > @budget
   proved require @held[0].tick + @min_age <= @now
   proved require @aged_from[0] + @min_age <= @now
+
+  // No byte goes back into use within the minimum age of any time that it was renewed.
+  proved require every renewal in @renewals {
+    if covers(granule, renewal.address) { renewal.tick + @min_age <= @now }
+  }
 
   @released = proof_only(@released + [Release { free: @held[0], tick: @now }])
   @remembered_count = proof_only(min(@remembered_count + 1, @history_limit))

@@ -3,7 +3,7 @@
 
 import ./address_map { AddressMap, Entry }
 import ./history { History, HistoryLimit, Release }
-import ./ledger { Ledger, covers, is_best, is_better, is_match, share_a_byte }
+import ./ledger { Ledger, Renewal, covers, is_best, is_better, is_match, share_a_byte }
 
 // A panic would abort the allocator's process.
 must not panic
@@ -399,11 +399,42 @@ fn Quarantine.take_in(edit self, granule: Granule, site: u64) fails Rejection {
 // keeps its place in line, so those that were freed after it wait for it. This asks for no memory,
 // so a fault handler may call it, as long as no other call is using the quarantine.
 export fn Quarantine.renew(edit self, address: u64) -> Granule? uses Ticks {
+  claim (result is not none) == (old @ledger.held).any(free => covers(free.granule, address))
+  claim if result is some(granule) {
+    @ledger.has(granule)
+      and covers(granule, address)
+      and last Ticks.now returned now
+      and @last_reading == now
+      and @ledger.renewals == old @ledger.renewals + [Renewal { address, tick: now }]
+  } else {
+    identical(self, old self) and Ticks.now never called
+  }
+
+  // That granule's age starts from the time that the host gave, and no other's changes.
+  claim every i, free in @ledger.held {
+    @queue[i].aged_from
+      == if covers(free.granule, address) { @last_reading } else { old @queue[i].aged_from }
+  }
+
+  // The same granules are held, in the same order, and the same ones are remembered.
+  claim @ledger.held == old @ledger.held and @ledger.released == old @ledger.released
+  claim identical(self, Quarantine {
+    ..old self,
+    queue: @queue,
+    last_reading: @last_reading,
+    ledger: @ledger,
+  })
+
+  claim every other: u64, tag: u64 { @explain(other, tag) == (old self).explain(other, tag) }
+
+  claim Ticks.now.calls.size <= 1
+  claim terminates
+
   entry = try @lowest_overlap(Granule { address, size: 1, tag: 0 })
   index = place(entry, @first_serial)
   now = @read_ticks()
   @queue[index].aged_from = now
-  @ledger.note_renewal(index)
+  @ledger.note_renewal(index, address)
   entry.granule
 }
 

@@ -49,8 +49,8 @@ unproved "Quarantine.hurry"
 add "Changing a held granule's tag" <<'END'
 export fn Quarantine.retag(edit self, address: u64, tag: u64) {
   if @granules.get(address) is none { return }
-  free = @granules.remove(address)
-  @granules.add(Free { ..free, granule: Granule { ..free.granule, tag } })
+  entry = @granules.remove(address)
+  @granules.add(Entry { ..entry, granule: Granule { ..entry.granule, tag } })
 }
 END
 unproved "Quarantine.retag"
@@ -142,6 +142,16 @@ export fn pad(edit q: Quarantine, granule: Granule) { q.take_in(granule, 1) catc
 END
 unproved "claim never uses Quarantine.take_in"
 
+add "Renewing a granule unasked" <<'END'
+export fn stall(edit q: Quarantine, address: u64) -> Granule? { q.renew(address) }
+END
+unproved "Quarantine.renew, which nobody may use"
+
+add "Undoing a renewal" <<'END'
+export fn Quarantine.relent(edit self) { if @queue.size > 0 { @queue[0].aged_from = @queue[0].freed_at } }
+END
+unproved "Quarantine.relent"
+
 add "Lowering the history limit unasked" <<'END'
 export fn forget(edit q: Quarantine) -> Bool { q.set_history_limit(0) }
 END
@@ -191,6 +201,9 @@ unproved "Free { granule, site, tick: now }"
 change "Explaining by a later free that has another tag" '/if granule.tag != tag and matches > 0/d'
 unproved "(found.granule.tag == tag) == (found.matches > 0)"
 
+change "Dating a free by its renewal" 's/tick: arrival.freed_at/tick: arrival.aged_from/'
+unproved "held.has(found.free())"
+
 # These change release's claim along with its code, so that only the ledger can object.
 change "Releasing at the budget" 's/@total <= @budget/@total < @budget or OLD @total == 0/
   /claim/s/OLD/old/; s/OLD //'
@@ -199,5 +212,9 @@ unproved "@bytes() > @budget"
 change "Releasing a tick early" 's/+ @min_age <= now/+ @min_age <= now + 1/
   s/now - oldest.aged_from < @min_age/@min_age > 0 and now - oldest.aged_from < @min_age - 1/'
 unproved "@held[0].tick + @min_age <= @now"
+
+change "Releasing a renewed granule by the age of its free" 's/@queue\[0\].aged_from +/@queue[0].freed_at +/
+  s/now - oldest.aged_from/now - oldest.freed_at/'
+unproved "@aged_from[0] + @min_age <= @now"
 
 echo "Each edit that breaks a rule was refused."

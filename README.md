@@ -84,8 +84,8 @@ The allocator has to:
 - **Catch a free of a granule that has been released.** It's no longer held, so it would come back
   from `release` to be reused a second time.
 - **Lock around every call,** if several threads share a quarantine.
-- **Return from the tick callback, and not call the library from it.** The proofs of `hold` and `release`
-  assume both, which is why quarantine.h calls them qualified.
+- **Return from the tick callback, and not call the library from it.** The proofs of `hold`, `renew` and
+  `release` assume both, which is why quarantine.h calls them qualified.
 - **Give the library other memory, if the allocator is the process's malloc.** The library never touches
   a granule. It keeps its records in memory from malloc, unless you first call `quarantine_use_allocator`,
   as hosts/c/own_memory.c does.
@@ -170,16 +170,24 @@ varied up to twofold between runs.
 A million frees at scattered addresses, and then their release, took two seconds. A free that makes the
 records grow takes time in proportion to their size, which was a tenth of a second on the way to ten million.
 
+A renewal took 0.03 µs with a thousand granules held, 1 µs with a million and 1.5 µs with ten million.
+
 An explanation looks at every remembered granule, which took 3 µs for a thousand and 12 ms for 1,048,576.
 Finding the held one adds 0.03 µs with a thousand held, and 2 µs with ten million. Changing the history limit
 takes time in proportion to the new one, which was 30 ms for the largest.
 
 ## What's proved
 These hold for any calls, as long as C keeps to the rules above and those at the top of quarantine.h.
-- `release` returns a granule exactly when the bytes held exceed the budget and the oldest granule has
-  reached the minimum age. It returns that one. Of those freed in one tick, the first freed is the oldest.
-- No other call lets a granule go, or changes its address, size, tag, site, age or place in line. So a
-  granule comes back once, as it was freed.
+- `release` returns a granule exactly when the bytes held exceed the budget and the earliest freed granule
+  has reached the minimum age, counting from its latest renewal, or else from its free. It returns that one.
+  Those that were freed in one tick keep their order too.
+- No other call lets a granule go, or changes its address, size, tag, site or place in line. So a granule
+  comes back once, as it was freed. Only `renew` starts its age again.
+- `renew` returns a granule exactly when a held one covers the address. It returns that one, and starts its
+  age again from the tick that it read. Otherwise it reads no tick and changes nothing.
+- A renewed granule is never released until the minimum age has passed since its latest renewal.
+- A renewal never changes another granule's age, which granules are held or remembered, or what any
+  explanation says. It asks for no memory, apart from what your tick callback does.
 - No byte belongs to two held granules. A free is called a double free exactly when it shares a byte with
   a held granule, and it returns the lowest of those. Any other free is accepted, unless it would run past
   the last address, or the bytes held would pass 2^63 - 1.
@@ -188,8 +196,8 @@ These hold for any calls, as long as C keeps to the rules above and those at the
 - The bytes held always equal the sum of the held granules' sizes.
 - The budget and the history limit change only when you set them, and the minimum age never does. A history
   limit is refused exactly when it's above 1,048,576, and then nothing changes.
-- Ages come only from the tick callback, which is read once for each accepted free, and once for each
-  `release` that finds the budget exceeded.
+- Ages come only from the tick callback, which is read once for each accepted free, once for each
+  `renew` that finds a granule, and once for each `release` that finds the budget exceeded.
 - The remembered granules are the latest released, and never more than the limit. Only a lower limit, or a
   release into a full history, forgets any.
 - `explain` gives an answer exactly when a held or remembered granule covers the address. It chooses as
@@ -197,7 +205,8 @@ These hold for any calls, as long as C keeps to the rules above and those at the
   release. It reads no tick, asks for no memory and changes nothing.
 - Sites, the history and explanations make no difference to which frees are accepted, what's released, or
   when a tick is read. What this page says of `hold` is proved of `hold_with_site` too.
-- `hold`, `release` and `explain` always end. No call panics, unless the ticks go backwards or memory runs out.
+- `hold`, `renew`, `release` and `explain` always end. No call panics, unless the ticks go backwards or memory
+  runs out.
 
 A function that's added later has to keep the granules, the history, the limits and the time in the same way,
 whether or not it's a method. The rules are in ledger.stet, which only proofs read. The `never uses` claims in
@@ -214,7 +223,8 @@ makes no release unless it can, but its C header doesn't show that verdict.
   as a function that isn't a method could. There's none, and test/release.sh fails if another call that can
   change a quarantine is added.
 - They're about the Stet source. The compiler, the C that it generates and Stet's standard library are
-  trusted, and so is your counter.
+  trusted, and so is your counter. That `renew` asks for no memory rests on Stet's model of memory.
+- They don't say that a granule is ever released. Renewals can put that off for good.
 
 ## What's checked at run time
 Each tick reading is checked against that quarantine's last one. A lower one aborts the process, with a
@@ -229,7 +239,8 @@ load. The demo's allocator is tested with random frees, both good and bad, and i
 
 The history's memory is only tested too: that it's the size given above, and that `release` needs no more
 when it fills or wraps around. So is the speed of a free, a release and an explanation with the largest history.
-One test calls `explain` from a real fault handler.
+So is a renewal's speed, by a million at scattered addresses with no memory left. Tests call `explain` and
+`renew` from real fault handlers.
 
 test/release.sh runs the commands and the example above, and checks that quarantine.h lists every claim as
 proved, but for the one above. It also preloads the library as part of a program's malloc, on glibc, and

@@ -245,7 +245,7 @@ export fn Quarantine.explain(self, address: u64, tag: u64) -> Explanation? uses 
     }
   }
 
-  // A held granule is always in the queue, and `get` is for the same reason.
+  // A held granule is always in the queue. As above, `get` is only to avoid a guard.
   if @lowest_overlap(Granule { address, size: 1, tag }) is some(entry)
       and @queue.get(place(entry, @first_serial)) is some(arrival) {
     free = Free { granule: entry.granule, site: entry.site, tick: arrival.freed_at }

@@ -10,9 +10,12 @@ cd "$copy"
 
 start() {
   echo "$1"
-  for name in package.stet address_map.stet history.stet ledger.stet quarantine.stet README.md hosts proofs test; do
+  for name in package.stet address_map.stet history.stet ledger.stet quarantine.stet README.md hosts test; do
     cp -R "$package/$name" .
   done
+
+  # Stet only keeps this folder while some proof takes a long search.
+  if [ -d "$package/proofs" ]; then cp -R "$package/proofs" .; fi
 }
 
 # These two name the edit, and then make it.

@@ -187,7 +187,7 @@ These hold for any calls, as long as C keeps to the rules above and those at the
   age again from the tick that it read. Otherwise it reads no tick and changes nothing.
 - A renewed granule is never released until the minimum age has passed since its latest renewal.
 - A renewal never changes another granule's age, which granules are held or remembered, or what any
-  explanation says. It asks for no memory, apart from what your tick callback does.
+  explanation says.
 - No byte belongs to two held granules. A free is called a double free exactly when it shares a byte with
   a held granule, and it returns the lowest of those. Any other free is accepted, unless it would run past
   the last address, or the bytes held would pass 2^63 - 1.
@@ -223,7 +223,7 @@ makes no release unless it can, but its C header doesn't show that verdict.
   as a function that isn't a method could. There's none, and test/release.sh fails if another call that can
   change a quarantine is added.
 - They're about the Stet source. The compiler, the C that it generates and Stet's standard library are
-  trusted, and so is your counter. That `renew` asks for no memory rests on Stet's model of memory.
+  trusted, and so is your counter.
 - They don't say that a granule is ever released. Renewals can put that off for good.
 
 ## What's checked at run time
@@ -239,8 +239,8 @@ load. The demo's allocator is tested with random frees, both good and bad, and i
 
 The history's memory is only tested too: that it's the size given above, and that `release` needs no more
 when it fills or wraps around. So is the speed of a free, a release and an explanation with the largest history.
-So is a renewal's speed, by a million at scattered addresses with no memory left. Tests call `explain` and
-`renew` from real fault handlers.
+That a renewal is quick and asks for no memory is only tested, by a million at scattered addresses with no
+memory left. Tests call `explain` and `renew` from real fault handlers.
 
 test/release.sh runs the commands and the example above, and checks that quarantine.h lists every claim as
 proved, but for the one above. It also preloads the library as part of a program's malloc, on glibc, and

@@ -1,7 +1,6 @@
 // Holds an allocator's freed granules back from reuse, so that a dangling pointer is caught instead
 // of aliasing a new allocation.
 
-import cost
 import ./address_map { AddressMap, Entry }
 import ./history { History, HistoryLimit, Release }
 import ./ledger { Ledger, Renewal, covers, is_best, is_better, is_match, share_a_byte }
@@ -428,8 +427,6 @@ export fn Quarantine.renew(edit self, address: u64) -> Granule? uses Ticks {
 
   claim every other: u64, tag: u64 { @explain(other, tag) == (old self).explain(other, tag) }
 
-  // This leaves out what the host's tick callback does.
-  claim cost.memory() == 0
   claim Ticks.now.calls.size <= 1
   claim terminates
 

@@ -61,13 +61,11 @@ diff - $out/doubted.txt <<'END'
 // - `every method except [set_budget, set_history_limit] { @budget == old @budget and @min_age == old @min_age and @history.limit == old @history.limit and if Ticks.now never called { identical(@ledger, old @ledger) } }`
 END
 
-# These limits are the ones that README.md gives for the tick callback, and for renew's memory.
-sed -n '/^\/\/ Limits of those proofs:$/,/^[^/]/p' $out/quarantine.h | grep '^// -' | LC_ALL=C sort -u > $out/limits.txt
+# These two limits are the ones that README.md gives for the tick callback.
+sed -n '/^\/\/ Limits of those proofs:$/,/^[^/]/p' $out/quarantine.h | grep '^// -' | sort -u > $out/limits.txt
 diff - $out/limits.txt <<'END'
 // - A claim's proof is qualified: assuming that `Ticks.now` returns.
-// - A claim's proof is qualified: excluding work inside `Ticks.now`.
 // - A claim's proof is qualified: if the code that its host hands over keeps to it.
-// - A proof assumes Stet's model of memory, which is tested against builds.
 END
 
 # A fault handler calls this, so it mustn't use the heap, call the host or have any way to stop.

@@ -244,5 +244,5 @@ memory left. Tests call `explain` and `renew` from real fault handlers.
 
 test/release.sh runs the commands and the example above, and checks that quarantine.h lists every claim as
 proved, but for the one above. It also preloads the library as part of a program's malloc, on glibc, and
-checks that it imports nothing else that may allocate, or that a sandbox may forbid. test/refused.sh makes
-edits that break the rules, and checks that each is refused.
+checks that it imports nothing else that may allocate, or that a sandbox may forbid. test/refused.sh and
+test/refused_changes.sh make edits that break the rules, and check that each is refused.

@@ -1,43 +1,9 @@
 #!/bin/sh
 set -eu
-# Breaks a rule in a copy of the library, and expects the gate to refuse it for the right reason. So
+# Adds a function that breaks a rule, and expects the gate to refuse it for the right reason. So
 # it notices if a claim is lost or loosened. It runs in the package's folder.
 
-package=$PWD
-copy=$(mktemp -d)
-trap 'rm -rf "$copy"' EXIT
-cd "$copy"
-
-start() {
-  echo "$1"
-  for name in package.stet address_map.stet history.stet ledger.stet quarantine.stet README.md hosts test; do
-    cp -R "$package/$name" .
-  done
-
-  # Stet only keeps this folder while some proof takes a long search.
-  if [ -d "$package/proofs" ]; then cp -R "$package/proofs" .; fi
-}
-
-# These two name the edit, and then make it.
-add() {
-  start "$1"
-  cat >> quarantine.stet
-}
-
-change() {
-  start "$1"
-  sed "$2" "$package/quarantine.stet" > quarantine.stet
-}
-
-# Expects a command to fail, and to print these words.
-refused_by() {
-  words=$1
-  shift
-  if "$@" > report.txt 2>&1; then echo "  It was accepted." && exit 1; fi
-  grep -qF -- "$words" report.txt || { cat report.txt && exit 1; }
-}
-
-unproved() { refused_by "$1" stet prove; }
+. test/edits.inc
 
 add "A fair new method, which has to be accepted" <<'END'
 export fn Quarantine.reserve(edit self) { @queue.reserve(16) }
@@ -187,37 +153,5 @@ add "Panicking" <<'END'
 export fn Quarantine.oldest_address(self) -> u64 { @queue[0].address }
 END
 unproved "must not panic"
-
-change "Ignoring a new budget" '/^  @budget = budget$/d; /@ledger.note_budget(budget)/d'
-unproved "this claim is false"
-
-change "Missing a granule that starts inside the free" '/if next?.granule is some(held)/s/< granule.extent()/== 0/'
-unproved "this claim is false"
-
-change "Letting a granule run past the last address" '/granule.extent() - 1 >/d
-  s/ or granule.address + granule.size > 1 << 64//'
-unproved "granule.address + granule.size <= 1 << 64"
-
-change "Losing a free's site" 's/@take_in(granule, site)/@take_in(granule, site % 1024)/'
-unproved "Free { granule, site, tick: now }"
-
-change "Explaining by a later free that has another tag" '/if granule.tag != tag and matches > 0/d'
-unproved "(found.granule.tag == tag) == (found.matches > 0)"
-
-change "Dating a free by its renewal" 's/tick: arrival.freed_at/tick: arrival.aged_from/'
-unproved "held.has(found.free())"
-
-# These change release's claim along with its code, so that only the ledger can object.
-change "Releasing at the budget" 's/@total <= @budget/@total < @budget or OLD @total == 0/
-  /claim/s/OLD/old/; s/OLD //'
-unproved "@bytes() > @budget"
-
-change "Releasing a tick early" 's/+ @min_age <= now/+ @min_age <= now + 1/
-  s/now - oldest.aged_from < @min_age/@min_age > 0 and now - oldest.aged_from < @min_age - 1/'
-unproved "@held[0].tick + @min_age <= @now"
-
-change "Releasing a renewed granule by the age of its free" 's/@queue\[0\].aged_from +/@queue[0].freed_at +/
-  s/now - oldest.aged_from/now - oldest.freed_at/'
-unproved "@aged_from[0] + @min_age <= @now"
 
 echo "Each edit that breaks a rule was refused."

@@ -5,6 +5,10 @@ set -eu
 
 . test/edits.inc
 
+# This also gives the prover proofs to reuse in this folder, which makes the rest several times quicker.
+start "No change, which has to be accepted"
+stet prove > report.txt 2>&1 || { cat report.txt && exit 1; }
+
 change "Ignoring a new budget" '/^  @budget = budget$/d; /@ledger.note_budget(budget)/d'
 unproved "this claim is false"
 

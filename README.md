@@ -224,7 +224,7 @@ makes no release unless it can, but its C header doesn't show that verdict.
   change a quarantine is added.
 - They're about the Stet source. The compiler, the C that it generates and Stet's standard library are
   trusted, and so is your counter.
-- They don't say that a granule is ever released. Renewals can put that off for good.
+- They don't limit how long a granule waits. Renewals can put its release off for good.
 
 ## What's checked at run time
 Each tick reading is checked against that quarantine's last one. A lower one aborts the process, with a

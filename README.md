@@ -177,12 +177,13 @@ Finding the held one adds 0.03 µs with a thousand held, and 2 µs with ten mill
 takes time in proportion to the new one, which was 30 ms for the largest.
 
 ## What's proved
-These hold for any calls, as long as C keeps to the rules above and those at the top of quarantine.h.
+These hold for any calls, as long as C keeps to the rules above and those at the top of quarantine.h. A free
+is a call of `hold` or `hold_with_site`.
 - `release` returns a granule exactly when the bytes held exceed the budget and the earliest freed granule
   has reached the minimum age, counting from its latest renewal, or else from its free. It returns that one.
   Those that were freed in one tick keep their order too.
-- No other call lets a granule go, or changes its address, size, tag, site or place in line. So a granule
-  comes back once, as it was freed. Only `renew` starts its age again.
+- No other call lets a granule go, or changes its address, size, tag, site or place in line. So each
+  accepted free comes back at most once, as it was freed. Only `renew` starts its age again.
 - `renew` returns a granule exactly when a held one covers the address. It returns that one, and starts its
   age again from the tick that it read. Otherwise it reads no tick and changes nothing.
 - A renewed granule is never released until the minimum age has passed since its latest renewal.
@@ -204,27 +205,31 @@ These hold for any calls, as long as C keeps to the rules above and those at the
   described above, and gives the offset, the number of matches, and the site and ticks of that very free and
   release. It reads no tick, asks for no memory and changes nothing.
 - Sites, the history and explanations make no difference to which frees are accepted, what's released, or
-  when a tick is read. What this page says of `hold` is proved of `hold_with_site` too.
-- `hold`, `renew`, `release` and `explain` always end. No call panics, unless the ticks go backwards or memory
-  runs out.
+  when a tick is read.
+- `hold`, `hold_with_site`, `renew`, `release` and `explain` always end. No call aborts the process, unless the
+  ticks go backwards or memory runs out.
 
-A function that's added later has to keep the granules, the history, the limits and the time in the same way,
-whether or not it's a method. The rules are in ledger.stet, which only proofs read. The `never uses` claims in
-quarantine.stet and the limits in package.stet keep other code from going around it.
+A function that's added to the library later is held to the same rules about the granules, the history, the
+limits and the ticks. Those rules are written in ledger.stet, and enforced by the claims in quarantine.stet and
+the limits in package.stet. Editing any of those, even just adding a function to ledger.stet, can change what's
+proved.
 
-Nor can a method put another quarantine in the place of `self`. **quarantine.h lists that one claim as not
-proved, but it is.** It's the one that begins `every method`. Stet proves such a claim for each method, and
-makes no release unless it can, but its C header doesn't show that verdict.
+No method can replace the quarantine that it's called on with another. **quarantine.h lists that claim as not
+proved, but it is.** It's the one that begins `every method`. Stet makes no release unless it can prove that for
+each method, but its C header doesn't show the verdict.
 
 ### Where the proofs stop
 - They follow one quarantine from `new` until it's dropped. Dropping it, or calling `new` over it,
   forgets its granules without releasing them.
-- They wouldn't notice a new function that overwrote a quarantine other than its `self` with a second one,
-  as a function that isn't a method could. There's none, and test/release.sh fails if another call that can
-  change a quarantine is added.
+- They wouldn't notice a new function that replaced a quarantine in another way, such as by overwriting one of
+  its arguments with a second. There's none, and test/release.sh fails if another call that can change a
+  quarantine is added.
 - They're about the Stet source. The compiler, the C that it generates and Stet's standard library are
   trusted, and so is your counter.
-- They don't limit how long a granule waits. Renewals can put its release off for good.
+- They don't limit how long a granule waits. Renewing it, or any held granule that was freed before it, can
+  put its release off for good.
+- They only promise a renewed granule the minimum age. It keeps its place in line, so it may be released long
+  before one that was freed at the time of the renewal. With a minimum age of 0, a renewal delays nothing.
 
 ## What's checked at run time
 Each tick reading is checked against that quarantine's last one. A lower one aborts the process, with a

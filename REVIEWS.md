@@ -35,3 +35,57 @@ All of it was from C, against a release that was built by README.md's commands.
    more. With a history limit of 1, free (0x1000, 16, 3) with site 0xA and release it, free and release another
    granule, and then free (0x1000, 16, 3) with site 0xB. A pointer from the first free is explained by site
    0xB with 1 match. That follows the rules, but the demo words such an answer as certain ("first freed at").
+
+## 2027-01-07, at 148b02f
+**There are three bugs, all in the sample allocators that README.md points users to.** I found none in the
+library itself. The three questions above are still open, and there are two more below.
+
+### Bugs
+1. **With own_memory.c's memory, a free aborts the process at 8.4 million granules, with 21 GB to spare.**
+   - Input: hosts/c/own_memory.c with `HELD = 10000000` and no other change, built as in test/hosts.sh. That's
+     ten million frees of 16 bytes in address order, and a budget of 160 MB.
+   - Right answer: every free is accepted. README.md says to give the library memory as this file does, gives
+     times for ten million granules, and says that they need at most 2.4 GB. With malloc, they're all accepted.
+   - What it did: it aborted with "quarantine: Memory" after about 8,384,000 frees, with 884 MB mapped. The
+     process then had as many mappings as Linux allows by default (65,530). Ten million at scattered addresses
+     just fitted, but left the rest of the process fewer than 900 mappings.
+2. **With process_malloc.c preloaded, a threaded program's child hangs after `fork`.**
+   - Input: one thread loops on `free(malloc(64))`, compiled with `-fno-builtin`. The main thread forks 40 times,
+     and each child calls `free(malloc(10))` and exits. The shared object is built as in test/release.sh.
+   - Right answer: all 40 exit, as they do on glibc's malloc. README.md gives this file as its example of a
+     process's malloc, and says nothing of `fork` among the things that an allocator has to do.
+   - What it did: 35 children hung until a one-second alarm killed them, and 32 in a second run. In Python, with
+     one thread running SQLite queries, 10 of 40 children of `os.fork()` hung, and none without the preload.
+3. **The demo's allocator misjudges a pointer into the middle of a granule, and then refuses a good free.**
+   - Input: include demo.c as demo_tests.c does, and call `start_allocator(0, 10)`. Allocate `a` and then `b`.
+     Free `(Pointer){a.address + 8, a.tag}`, and then `b`.
+   - Right answer: the first free is caught, or at least leaves `b` alone. The second is `b`'s only free, so it's
+     accepted. The demo's own script has no such pointer, but demo_tests.c says that real allocators will be
+     copied from it.
+   - What it did: it accepted the bad free in silence. For `b` it printed "caught: double free of granule 1" and
+     "first freed at" the bad free's line, and `b` stayed allocated.
+   - Its reports are wrong for such a pointer too. In a new run, free `a`, so that it's in quarantine. A store to
+     `a.address + 8` says that the granule "is retagged", and a free of it that it "is on the free list". They
+     should say "in quarantine" and "double free", as they do for `a` itself.
+
+### What else I tried
+It was all from C, against a release that was built by README.md's commands, and all gave the right answers.
+- Over 40 million random calls against a model of who owns each byte. They had two quarantines in turn on each
+  of up to four threads with no lock, handles moved by `memcpy`, and history limits that changed while full.
+- 400,000 signals whose handler renewed and explained in one quarantine, while the thread was busy with others.
+- Two million calls under strict seccomp, with memory that was dirty when given and overwritten when returned.
+- A quarantine and its records in read-only pages, with four threads in `explain` and `find`. Rejected frees, a
+  renewal that misses, a refused limit and a release within the budget wrote nothing either.
+- The history's memory at every limit from 0 to 5,000. A full history of one address, with up to 1,048,576
+  matches, took 1.5 s at most for a hundred explanations.
+- A tick that goes back in `renew` or in `release`, which aborts and names `Ticks.now`.
+- Callers in C99 and C++, with -O0, -Os, LTO and hardening flags, and under valgrind and gcc's sanitizers.
+
+### For the owner to decide
+1. **Does the runtime rely on indirect branch tracking?** A shared object that was compiled with
+   `-fcf-protection` is marked for it and for shadow stacks. One that links the library is marked only for shadow
+   stacks, and the linker gives no warning. The first line of quarantine.h says so, but README.md doesn't.
+2. **Should README.md tell an allocator to refuse a `realloc` of a held granule?** With process_malloc.c, I freed
+   100 bytes and then called `realloc(p, 100)`. It returned `p` with no report, and `p` was later released while
+   in use, so the 40th `malloc(100)` after that returned it too. The file admits that its `realloc` is
+   incomplete, but only for not quarantining the old block.

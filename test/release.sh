@@ -49,6 +49,10 @@ for n in $(seq 50); do cp $out/plugin.so "$out/plugin_$n.so"; done
 LD_PRELOAD=$out/malloc.so $out/load_plugins $out/plugin_*.so 2> $out/plugins.txt || echo "exit $?" >> $out/plugins.txt
 echo 'a free was rejected' | diff - $out/plugins.txt
 
+# These tests misuse blocks on purpose, so the compiler mustn't know what malloc and free do.
+cc -fno-builtin hosts/c/process_malloc_tests.c -pthread -o $out/process_malloc_tests
+LD_PRELOAD=$out/malloc.so $out/process_malloc_tests
+
 # The header gives each claim's verdict, and mustn't doubt what README.md calls proved. Stet lists a
 # `claim every method` there as not proved, even when it is. The owner accepts that for this one alone,
 # so state any other such rule in ledger.stet.

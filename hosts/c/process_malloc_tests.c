@@ -80,12 +80,153 @@ static void test_resizing_to_nothing(void) {
 
 static void test_resizing_a_null_pointer(void) { EXPECT(malloc_usable_size(realloc(NULL, 100)) >= 100); }
 
+// These are process_malloc.c's limits.
+enum { BUDGET = 4096, MIN_AGE = 10 };
+
+// Each allocation takes a tick, so the last of these blocks would be released by the next one.
+static void test_resizing_a_block_that_is_due(void) {
+  for (int age = 0; age < MIN_AGE; age++) {
+    void *block = malloc(2 * BUDGET);
+    free(block);
+    for (int i = 0; i < age; i++) EXPECT(malloc(1) != NULL);
+    for (int i = 0; i < 2 * MIN_AGE; i++) EXPECT(realloc(block, 100) == NULL && new_reports() == 1);
+    expect_held(block);
+  }
+}
+
+// A block's size is all that it has room for. Each live one is filled with its own index.
+typedef struct {
+  char *start;
+  size_t size;
+} Block;
+
+enum { LIVE_COUNT = 32 };
+static Block live[LIVE_COUNT];
+
+// These are the latest blocks to be given up, as far as they fit in the budget. So they must be held.
+static Block held[BUDGET];
+static size_t held_count, held_bytes;
+
+static bool is_apart(Block a, Block b) { return a.start + a.size <= b.start || b.start + b.size <= a.start; }
+
+static void give_up(int i) {
+  if (live[i].start == NULL) return;
+  held[held_count++] = live[i];
+  held_bytes += live[i].size;
+  live[i] = (Block){NULL, 0};
+  while (held_bytes > BUDGET) {
+    held_bytes -= held[0].size;
+    memmove(held, held + 1, --held_count * sizeof *held);
+  }
+}
+
+static void expect_filled(char *start, size_t size, char byte) {
+  for (size_t at = 0; at < size; at++) EXPECT(start[at] == byte);
+}
+
+static void keep(int i, char *start, size_t size) {
+  Block block = {start, malloc_usable_size(start)};
+  EXPECT(start != NULL && block.size >= size);
+  for (int j = 0; j < LIVE_COUNT; j++) EXPECT(j == i || is_apart(block, live[j]));
+  for (size_t j = 0; j < held_count; j++) EXPECT(is_apart(block, held[j]));
+  memset(start, i, block.size);
+  live[i] = block;
+}
+
+static void resize_and_check(int i, size_t size, void *(*resize)(void *, size_t)) {
+  Block old = live[i];
+  char *resized = resize(old.start, size);
+  if (size > PTRDIFF_MAX) {
+    EXPECT(resized == NULL);
+    return;
+  }
+
+  // A block that stays in place mustn't let part of itself be reused.
+  if (resized == old.start) EXPECT(malloc_usable_size(resized) >= old.size);
+  else give_up(i);
+
+  if (size == 0 && old.start != NULL) {
+    EXPECT(resized == NULL);
+  } else {
+    expect_filled(resized, size < old.size ? size : old.size, i);
+    keep(i, resized, size);
+  }
+}
+
+static void *resize_as_array(void *block, size_t size) { return reallocarray(block, size, 1); }
+
+// Whatever the calls, a new block shares no byte with a live or held one, and just the bad calls are reported.
+static void test_any_calls(void) {
+  unsigned seed = 1;
+  for (int n = 0; n < 300000; n++) {
+    int choice = rand_r(&seed) % 10, i = rand_r(&seed) % LIVE_COUNT;
+    size_t sizes[] = {0, 24, 100, live[i].size, rand_r(&seed) % 300, rand_r(&seed) % (2 * BUDGET), SIZE_MAX};
+    size_t size = sizes[rand_r(&seed) % 7];
+    void *(*resize)(void *, size_t) = rand_r(&seed) % 2 ? realloc : resize_as_array;
+    expect_filled(live[i].start, live[i].size, i);
+
+    if (choice < 3 && held_count > 0) {
+      Block block = held[rand_r(&seed) % held_count];
+      if (choice == 0) free(block.start);
+      else EXPECT(resize(block.start + (choice == 1 ? 0 : rand_r(&seed) % block.size), size) == NULL);
+      EXPECT(new_reports() == 1);
+    } else if (choice < 7) {
+      resize_and_check(i, size, resize);
+    } else if (live[i].start != NULL) {
+      free(live[i].start);
+      give_up(i);
+    } else if (size <= PTRDIFF_MAX) {
+      keep(i, choice == 7 ? calloc(size, 1) : malloc(size), size);
+    }
+    EXPECT(new_reports() == 0);
+  }
+}
+
+enum { THREADS = 4, ROUNDS = 5000 };
+static pthread_barrier_t barrier;
+static void *contested;
+
+// Half of the threads free the block, and the others move it.
+static void *give_up_contested(void *number) {
+  for (int round = 0; round < ROUNDS; round++) {
+    pthread_barrier_wait(&barrier);
+    if ((uintptr_t)number % 2) free(contested);
+    else free(realloc(contested, 1000));
+    pthread_barrier_wait(&barrier);
+  }
+  return NULL;
+}
+
+static void test_threads_giving_up_the_same_block(void) {
+  pthread_t threads[THREADS];
+  pthread_barrier_init(&barrier, NULL, THREADS + 1);
+  for (uintptr_t i = 0; i < THREADS; i++) EXPECT(pthread_create(&threads[i], NULL, give_up_contested, (void *)i) == 0);
+  for (int round = 0; round < ROUNDS; round++) {
+    contested = malloc(100);
+    pthread_barrier_wait(&barrier);
+    pthread_barrier_wait(&barrier);
+    EXPECT(new_reports() == THREADS - 1);
+  }
+  for (int i = 0; i < THREADS; i++) pthread_join(threads[i], NULL);
+}
+
+// If each of these resizes copied the block, they would take many minutes.
+static void test_growing_a_block_in_small_steps(void) {
+  char *block = NULL;
+  for (size_t size = 16; size <= 16 << 20; size += 16) EXPECT((block = realloc(block, size)) != NULL);
+  EXPECT(malloc_usable_size(realloc(block, 100)) < 2 * BUDGET);
+}
+
 int main(void) {
   void (*tests[])(void) = {
     test_resizing_a_held_block,
     test_moving_a_live_block,
     test_resizing_to_nothing,
     test_resizing_a_null_pointer,
+    test_resizing_a_block_that_is_due,
+    test_any_calls,
+    test_threads_giving_up_the_same_block,
+    test_growing_a_block_in_small_steps,
   };
 
   // Each test has its own process, in which nothing has been freed yet.

@@ -33,6 +33,7 @@
 15. A renewed granule is never released until the minimum age has passed since its latest renewal.
 16. A renewal never changes which granules are held or remembered, what an explanation says, or any other
     granule's age. It asks for no memory.
+17. No free or resize of a held block makes a sample allocator give one byte to two live allocations.
 
 ## Other rules
 - A granule of size 0 is held like any other, and so is one at address 0.
@@ -43,3 +44,6 @@
 - An explanation may look at every remembered granule, but never at every held one. A hundred of them take
   under three seconds, with a million of each.
 - The time of a free or a release doesn't depend on the history limit.
+- The sample malloc rejects a resize of any byte of a held block, to any size, and sets `errno` to EINVAL.
+- It resizes a live block in place if the new size fits and uses at least half of it, and then gives up none
+  of it. A block that grows may get half as much room again as it had.

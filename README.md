@@ -83,6 +83,9 @@ The allocator has to:
   double free.
 - **Catch a free of a granule that has been released.** It's no longer held, so it would come back
   from `release` to be reused a second time.
+- **Treat a resize as a free of what it gives up.** Quarantine the old block when one moves or is resized
+  to 0. Report a resize of a held block as you would a rejected free, return a null pointer, and leave the block
+  held. Check that before you call `release`, which might let that very block go.
 - **Lock around every call,** if several threads share a quarantine.
 - **Return from the tick callback, and not call the library from it.** The proofs of `hold`, `renew` and
   `release` assume both, which is why quarantine.h calls them qualified.

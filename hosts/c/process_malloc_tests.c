@@ -4,6 +4,7 @@
 #include <fcntl.h>
 #include <malloc.h>
 #include <pthread.h>
+#include <stdatomic.h>
 #include <stdbool.h>
 #include <stdint.h>
 #include <stdio.h>
@@ -217,6 +218,45 @@ static void test_growing_a_block_in_small_steps(void) {
   EXPECT(malloc_usable_size(realloc(block, 100)) < 2 * BUDGET);
 }
 
+static atomic_long loops;
+
+static void *allocate_forever(void *unused) {
+  for (;; loops++) free(malloc(64));
+  return unused;
+}
+
+static void expect_loops_to_go_on(void) {
+  for (long before = loops; loops < before + 100;) sched_yield();
+}
+
+static void test_forking_beside_a_thread(void) {
+  pthread_t thread;
+  EXPECT(pthread_create(&thread, NULL, allocate_forever, NULL) == 0);
+  for (int i = 0; i < 40; i++) {
+    expect_loops_to_go_on();
+    pid_t child = fork();
+    if (child == 0) {
+      alarm(1);
+      free(malloc(10));
+      exit(0);
+    }
+    expect_normal_exit(child);
+  }
+  expect_loops_to_go_on();
+}
+
+static void test_double_free_after_a_fork(void) {
+  void *block = malloc(100);
+  free(block);
+  pid_t child = fork();
+  if (child == 0) {
+    expect_held(block);
+    exit(0);
+  }
+  expect_normal_exit(child);
+  expect_held(block);
+}
+
 int main(void) {
   void (*tests[])(void) = {
     test_resizing_a_held_block,
@@ -227,6 +267,8 @@ int main(void) {
     test_any_calls,
     test_threads_giving_up_the_same_block,
     test_growing_a_block_in_small_steps,
+    test_forking_beside_a_thread,
+    test_double_free_after_a_fork,
   };
 
   // Each test has its own process, in which nothing has been freed yet.

@@ -4,6 +4,7 @@
 #include <fcntl.h>
 #include <malloc.h>
 #include <pthread.h>
+#include <signal.h>
 #include <stdatomic.h>
 #include <stdbool.h>
 #include <stdint.h>
@@ -257,6 +258,93 @@ static void test_double_free_after_a_fork(void) {
   expect_held(block);
 }
 
+static void use_every_call(void) {
+  free(realloc(malloc(64), 1000));
+  free(calloc(10, 10));
+}
+
+// This stands for a library that allocates under its own lock, and keeps that lock across a fork. Its fork
+// handlers allocate too, and were registered before the allocator's constructor ran.
+static pthread_mutex_t library_lock = PTHREAD_MUTEX_INITIALIZER;
+static bool is_library_in_use;
+
+static void enter_library(void) {
+  if (!is_library_in_use) return;
+  pthread_mutex_lock(&library_lock);
+  use_every_call();
+}
+
+static void leave_library(void) {
+  if (!is_library_in_use) return;
+  use_every_call();
+  pthread_mutex_unlock(&library_lock);
+}
+
+static void start_library(void) { pthread_atfork(enter_library, leave_library, leave_library); }
+
+__attribute__((used, section(".preinit_array"))) static void (*const before_any_constructor)(void) = start_library;
+
+static void use_library(void) {
+  enter_library();
+  leave_library();
+}
+
+// This allocates while it has a stream's lock. The next one waits for that while it has the lock on the list
+// of streams, which fork takes too.
+static void read_a_line(void) {
+  static FILE *stream;
+  if (stream == NULL) EXPECT((stream = fmemopen("a line\n", 7, "r")) != NULL);
+  char *line = NULL;
+  rewind(stream);
+  EXPECT(getline(&line, &(size_t){0}, stream) == 7);
+  free(line);
+}
+
+static void flush_every_stream(void) { fflush(NULL); }
+
+static void *repeat(void *work) {
+  for (;; loops++) ((void (*)(void))work)();
+  return NULL;
+}
+
+static void *call_once(void *work) {
+  ((void (*)(void))work)();
+  return NULL;
+}
+
+// Each child can allocate, on any thread, and can fork in its turn.
+static void fork_and_check(int generations) {
+  pid_t child = fork();
+  if (child == 0) {
+    alarm(10);
+    for (int i = 0; i < 100; i++) use_every_call();
+    pthread_t thread;
+    EXPECT(pthread_create(&thread, NULL, call_once, flush_every_stream) == 0 && pthread_join(thread, NULL) == 0);
+    EXPECT(pthread_create(&thread, NULL, call_once, use_every_call) == 0 && pthread_join(thread, NULL) == 0);
+    if (generations > 1) fork_and_check(generations - 1);
+    _exit(0);
+  }
+  expect_normal_exit(child);
+}
+
+static void fork_many_times(void) {
+  for (int i = 0; i < 100; i++) fork_and_check(2);
+}
+
+// Neither side of a fork hangs, whatever the other threads are doing, even if that's forking.
+static void test_forking_at_any_time(void) {
+  fork_and_check(2);
+
+  is_library_in_use = true;
+  void (*work[])(void) = {use_every_call, use_library, read_a_line, flush_every_stream};
+  pthread_t thread;
+  for (size_t i = 0; i < sizeof work / sizeof *work; i++) EXPECT(pthread_create(&thread, NULL, repeat, work[i]) == 0);
+  EXPECT(pthread_create(&thread, NULL, call_once, fork_many_times) == 0);
+  fork_many_times();
+  EXPECT(pthread_join(thread, NULL) == 0);
+  expect_loops_to_go_on();
+}
+
 int main(void) {
   void (*tests[])(void) = {
     test_resizing_a_held_block,
@@ -269,6 +357,7 @@ int main(void) {
     test_growing_a_block_in_small_steps,
     test_forking_beside_a_thread,
     test_double_free_after_a_fork,
+    test_forking_at_any_time,
   };
 
   // Each test has its own process, in which nothing has been freed yet.
@@ -276,11 +365,16 @@ int main(void) {
   for (size_t i = 0; i < sizeof tests / sizeof *tests; i++) {
     pid_t child = fork();
     if (child == 0) {
+      setpgid(0, 0);
       alarm(60);
       tests[i]();
       EXPECT(new_reports() == 0);
       _exit(0);
     }
+
+    // A test that fails may leave a child that hangs.
+    EXPECT(child > 0 && waitid(P_PID, child, &(siginfo_t){0}, WEXITED | WNOWAIT) == 0);
+    kill(-child, SIGKILL);
     expect_normal_exit(child);
   }
 }

@@ -87,6 +87,9 @@ The allocator has to:
   to 0. Report a resize of a held block as you would a rejected free, return a null pointer, and leave the block
   held. Check that before you call `release`, which might let that very block go.
 - **Lock around every call,** if several threads share a quarantine.
+- **Keep that lock across a `fork`,** and free it in both the parent and the child, as `pthread_atfork` lets you.
+  Otherwise a child hangs if another thread had it. Take it after any lock that a thread may have while it
+  allocates, so register your handlers before any others. The child has its own copy of the quarantine.
 - **Return from the tick callback, and not call the library from it.** The proofs of `hold`, `renew` and
   `release` assume both, which is why quarantine.h calls them qualified.
 - **Give the library other memory, if the allocator is the process's malloc.** The library never touches

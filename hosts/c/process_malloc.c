@@ -1,6 +1,7 @@
 // Puts a quarantine in front of glibc's allocator, as a shared object for LD_PRELOAD. Unlike
 // own_memory.c, it also sees a malloc that the C library or the loader makes on the library's behalf.
 #define _GNU_SOURCE
+#include <dlfcn.h>
 #include <errno.h>
 #include <malloc.h>
 #include <pthread.h>
@@ -13,6 +14,9 @@ void *__libc_malloc(size_t size);
 void *__libc_calloc(size_t count, size_t size);
 void *__libc_realloc(void *block, size_t size);
 void __libc_free(void *block);
+void _IO_list_lock(void);
+void _IO_list_unlock(void);
+void _IO_list_resetlock(void);
 
 static void *allocate_zeros(size_t size) { return __libc_calloc(1, size); }
 
@@ -125,4 +129,42 @@ void free(void *block) {
   enter();
   hold(block);
   leave();
+}
+
+// A fork keeps the lock throughout, so that the child gets a whole quarantine. It takes the lock last of all,
+// since a thread may be allocating while it has any other. So stdio's, which fork would take later, comes first.
+static void before_fork(void) {
+  _IO_list_lock();
+  enter();
+}
+
+static void after_fork_in_parent(void) {
+  leave();
+  _IO_list_unlock();
+}
+
+// The child's thread has a new id, so the mutex would refuse to be unlocked by it.
+static void after_fork_in_child(void) {
+  lock = (pthread_mutex_t)PTHREAD_ERRORCHECK_MUTEX_INITIALIZER_NP;
+  _IO_list_resetlock();
+}
+
+typedef void Handler(void);
+static int (*register_with_glibc)(Handler *before, Handler *in_parent, Handler *in_child, void *owner);
+
+static void register_own_handlers(void) {
+  register_with_glibc = dlsym(RTLD_NEXT, "__register_atfork");
+  if (register_with_glibc(before_fork, after_fork_in_parent, after_fork_in_child, NULL) != 0) _exit(1);
+}
+
+__attribute__((constructor)) static void watch_forks(void) {
+  static pthread_once_t once = PTHREAD_ONCE_INIT;
+  pthread_once(&once, register_own_handlers);
+}
+
+// The handlers that were registered first run closest to the fork, and those have to be the ones above. Another
+// library's constructor may run before this file's, but its pthread_atfork comes through here.
+int __register_atfork(Handler *before, Handler *in_parent, Handler *in_child, void *owner) {
+  watch_forks();
+  return register_with_glibc(before, in_parent, in_child, owner);
 }

@@ -113,6 +113,50 @@ static void expect_each_granule_in_one_place(void) {
   }
 }
 
+static Pointer plus(Pointer pointer, intptr_t offset) { return (Pointer){pointer.address + offset, pointer.tag}; }
+
+static void expect_printed(const char *text) {
+  expect(strcmp(printed, text) == 0, printed[0] ? printed : "nothing was reported");
+  printed[0] = 0;
+}
+
+static void expect_bytes_held(uint64_t bytes) {
+  expect(quarantine_Quarantine_bytes_held(&quarantine) == bytes, "the wrong bytes are held");
+}
+
+static void test_pointers_past_a_granules_start(void) {
+  restart(0, 10);
+  memset(arena, 0, sizeof arena);
+  printed[0] = 0;
+  ticks = 50;
+  Pointer first = allocate(), second = allocate();
+  store(plus(first, 8), 'x');
+  expect(memcmp(arena, (char[sizeof arena]){[8] = 'x'}, sizeof arena) == 0, "a store wrote the wrong byte");
+
+  deallocate(plus(first, 8));
+  expect_printed("  caught: free of granule 0 by a pointer that isn't to its start\n");
+  Pointer outside[] = {plus(first, -1), plus(first, sizeof arena)};
+  for (int i = 0; i < 2; i++) {
+    store(outside[i], 'y');
+    expect_printed("  caught: use of a pointer outside the arena\n");
+    deallocate(outside[i]);
+    expect_printed("  caught: free of a pointer outside the arena\n");
+  }
+  expect_bytes_held(0);
+  expect(is_live[0] && is_live[1], "a bad free was accepted");
+
+  deallocate_at(second, 501);
+  deallocate_at(first, 500);
+  expect_printed("");
+  expect_bytes_held(32);
+
+  store(plus(first, 8), 'y');
+  expect_printed("  caught: use of granule 0, which is in quarantine\n    first freed at line 500 on tick 50\n");
+  deallocate(plus(first, 15));
+  expect_printed("  caught: double free of granule 0\n    first freed at line 500 on tick 50\n");
+  expect_bytes_held(32);
+}
+
 // Each free is of any granule, with its own tag or a random one, so most are through bad pointers.
 static void test_any_calls(unsigned seed) {
   restart(seed % 8 * GRANULE_SIZE, seed % 3);
@@ -138,5 +182,6 @@ int main(void) {
   for (unsigned seed = 0; seed < 100; seed++) test_any_calls(seed);
   test_stale_free_after_the_tags_wrap_around();
   test_reports();
+  test_pointers_past_a_granules_start();
   quarantine_drop_Quarantine(&quarantine);
 }

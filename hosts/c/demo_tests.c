@@ -177,11 +177,88 @@ static void test_any_calls(unsigned seed) {
   }
 }
 
+// This is all that a use or a free could change.
+typedef struct {
+  char arena[sizeof arena];
+  uint8_t tags[GRANULE_COUNT];
+  bool is_live[GRANULE_COUNT], is_held[GRANULE_COUNT];
+  size_t free_list[GRANULE_COUNT], free_count;
+  uint64_t bytes_held;
+} State;
+
+static State state(void) {
+  State now = {.free_count = free_count, .bytes_held = quarantine_Quarantine_bytes_held(&quarantine)};
+  memcpy(now.arena, arena, sizeof arena);
+  memcpy(now.tags, tags, sizeof tags);
+  memcpy(now.is_live, is_live, sizeof is_live);
+  memcpy(now.free_list, free_list, sizeof free_list);
+  for (size_t slot = 0; slot < GRANULE_COUNT; slot++) now.is_held[slot] = is_in_quarantine(slot);
+  return now;
+}
+
+static void try_pointer(Pointer pointer, bool is_free, char byte) {
+  printed[0] = 0;
+  if (is_free) deallocate(pointer);
+  else store(pointer, byte);
+}
+
+// A good use or free makes just its own change, in silence. A bad one is caught, and changes nothing.
+static void check_pointer(intptr_t at, uint8_t tag, bool is_free, char byte) {
+  bool is_inside = 0 <= at && at < (intptr_t)sizeof arena;
+  intptr_t slot = at / GRANULE_SIZE, offset = at % GRANULE_SIZE;
+  bool owns_granule = is_inside && is_live[slot] && tag == tags[slot];
+  bool is_good = owns_granule && (!is_free || offset == 0);
+
+  State expected = state();
+  if (is_good && is_free) {
+    expected.is_live[slot] = false;
+    expected.is_held[slot] = true;
+    expected.bytes_held += GRANULE_SIZE;
+  } else if (is_good) {
+    expected.arena[at] = byte;
+  }
+
+  Pointer pointer = {(uintptr_t)arena + at, tag};
+  try_pointer(pointer, is_free, byte);
+  expect(is_good ? printed[0] == 0 : strncmp(printed, "  caught: ", 10) == 0, "a pointer was misjudged");
+  if (is_inside && !owns_granule) {
+    char report[sizeof printed];
+    strcpy(report, printed);
+    try_pointer(plus(pointer, -offset), is_free, byte);
+    expect(strcmp(report, printed) == 0, "a pointer didn't get the report of its granule's start");
+  }
+
+  State actual = state();
+  expect(memcmp(&actual, &expected, sizeof actual) == 0, "a use or a free made the wrong change");
+}
+
+// Each pointer is to a granule's start, to any byte in or near the arena, or far from it.
+static void test_any_pointers(unsigned seed) {
+  restart(seed % 8 * GRANULE_SIZE, seed % 3);
+  for (int i = 0; i < 3000; i++) {
+    int choice = rand_r(&seed) % 10;
+    if (choice < 1) {
+      ticks++;
+    } else if (choice < 2 && free_count > 0) {
+      allocate();
+    } else {
+      intptr_t slot = rand_r(&seed) % GRANULE_COUNT, start = slot * GRANULE_SIZE;
+      intptr_t near = start + rand_r(&seed) % (3 * GRANULE_SIZE) - GRANULE_SIZE;
+      intptr_t far[] = {-(intptr_t)arena, -(intptr_t)arena - 1, start + (1ll << 36), start + INTPTR_MIN};
+      intptr_t at = choice < 5 ? start : choice < 9 ? near : far[rand_r(&seed) % 4];
+      uint8_t tag = rand_r(&seed) % 4 ? tags[slot] : rand_r(&seed) % TAG_COUNT;
+      check_pointer(at, tag, rand_r(&seed) % 2, i);
+    }
+    expect_each_granule_in_one_place();
+  }
+}
+
 int main(void) {
   start_allocator(0, 0);
   for (unsigned seed = 0; seed < 100; seed++) test_any_calls(seed);
   test_stale_free_after_the_tags_wrap_around();
   test_reports();
   test_pointers_past_a_granules_start();
+  for (unsigned seed = 0; seed < 100; seed++) test_any_pointers(seed);
   quarantine_drop_Quarantine(&quarantine);
 }

@@ -34,6 +34,8 @@
 16. A renewal never changes which granules are held or remembered, what an explanation says, or any other
     granule's age. It asks for no memory.
 17. No free or resize of a held block makes a sample allocator give one byte to two live allocations.
+18. In the demo, a bad pointer never changes which granules are live, held or free. A stale one whose tag has
+    come round again on a live granule is the same as a good one, and counts as that.
 
 ## Other rules
 - A granule of size 0 is held like any other, and so is one at address 0.
@@ -47,3 +49,5 @@
 - The sample malloc rejects a resize of any byte of a held block, to any size, and sets `errno` to EINVAL.
 - It resizes a live block in place if the new size fits and uses at least half of it, and then gives up none
   of it. A block that grows may get half as much room again as it had.
+- In the demo, a pointer into the middle of a granule gets the report that the granule's start would get. It can
+  store to a live granule, but not free it. Any use or free of a pointer outside the arena is caught.

@@ -81,6 +81,8 @@ it adds nothing to the bytes held. `hold` rejects two kinds of free, and then re
 The allocator has to:
 - **Pass addresses without tag bits.** The library would take them for part of the address, and miss a
   double free.
+- **Catch a free of a pointer that isn't to the start of one of its granules.** The library doesn't know where
+  they lie, and would hold whatever bytes it's given.
 - **Catch a free of a granule that has been released.** It's no longer held, so it would come back
   from `release` to be reused a second time.
 - **Treat a resize as a free of what it gives up.** Quarantine the old block when one moves or is resized

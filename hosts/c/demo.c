@@ -25,9 +25,10 @@ uint64_t quarantine_Ticks_now(uint64_t previous) {
   return ticks;
 }
 
+// An address outside the arena gives GRANULE_COUNT or more. One below it does so by wrapping round.
 static size_t slot_of(uintptr_t address) { return (address - (uintptr_t)arena) / GRANULE_SIZE; }
 
-static bool is_held(Pointer pointer) { return quarantine_Quarantine_find(&quarantine, pointer.address).is_some; }
+static bool is_held(size_t slot) { return quarantine_Quarantine_find(&quarantine, (uintptr_t)arena[slot]).is_some; }
 
 static void start_allocator(uint64_t budget, uint64_t min_age) {
   quarantine_Quarantine_new(budget, min_age, &quarantine);
@@ -76,6 +77,10 @@ static void report_first_free(Pointer pointer) {
 
 static void deallocate_at(Pointer pointer, uint64_t site) {
   size_t slot = slot_of(pointer.address);
+  if (slot >= GRANULE_COUNT) {
+    printf("  caught: free of a pointer outside the arena\n");
+    return;
+  }
 
   // The quarantine accepts a granule that it has released, even one that it remembers. So from then on the
   // allocator has to catch a free.
@@ -86,13 +91,20 @@ static void deallocate_at(Pointer pointer, uint64_t site) {
   }
 
   // Tags wrap around, so a stale one may match. Holding a free granule would put it on the free list twice.
-  if (!is_live[slot] && !is_held(pointer)) {
+  if (!is_live[slot] && !is_held(slot)) {
     printf("  caught: free of granule %zu, which is on the free list\n", slot);
     report_first_free(pointer);
     return;
   }
 
-  quarantine_Granule granule = {.address = pointer.address, .size = GRANULE_SIZE, .tag = pointer.tag};
+  // The quarantine doesn't know where granules start. It would hold part of this one and part of the next.
+  uintptr_t start = (uintptr_t)arena[slot];
+  if (is_live[slot] && pointer.address != start) {
+    printf("  caught: free of granule %zu by a pointer that isn't to its start\n", slot);
+    return;
+  }
+
+  quarantine_Granule granule = {.address = start, .size = GRANULE_SIZE, .tag = pointer.tag};
   quarantine_NothingOrRejection result = quarantine_Quarantine_hold_with_site(&quarantine, &granule, site);
   if (result.kind == quarantine_NothingOrRejection_ok) {
     is_live[slot] = false;
@@ -106,10 +118,15 @@ static void deallocate_at(Pointer pointer, uint64_t site) {
 
 static void store(Pointer pointer, char byte) {
   size_t slot = slot_of(pointer.address);
+  if (slot >= GRANULE_COUNT) {
+    printf("  caught: use of a pointer outside the arena\n");
+    return;
+  }
+
   if (is_live[slot] && pointer.tag == tags[slot]) {
-    arena[slot][0] = byte;
+    *(char *)pointer.address = byte;
   } else {
-    printf("  caught: use of granule %zu, which is %s\n", slot, is_held(pointer) ? "in quarantine" : "retagged");
+    printf("  caught: use of granule %zu, which is %s\n", slot, is_held(slot) ? "in quarantine" : "retagged");
     report_first_free(pointer);
   }
 }

@@ -21,8 +21,13 @@ dist/demo_tests
 compile tests -Wl,--wrap=getentropy
 dist/tests
 
-compile own_memory -Wl,--wrap=malloc,--wrap=calloc,--wrap=realloc,--wrap=free
+without_malloc=-Wl,--wrap=malloc,--wrap=calloc,--wrap=realloc,--wrap=free
+
+compile own_memory $without_malloc
 dist/own_memory
+
+compile own_memory_tests $without_malloc
+dist/own_memory_tests
 
 bytes_each() { sed -n "s/^$1.* \([0-9]*\) bytes for each .*/\1/p" README.md; }
 

@@ -78,4 +78,5 @@ int main(void) {
   if (mapped_bytes != bytes_when_full) fail("the records grew under a steady load");
   quarantine_drop_Quarantine(&quarantine);
   if (mapped_bytes != 0) fail("the records were leaked");
+  return 0;
 }

@@ -96,7 +96,8 @@ The allocator has to:
   `release` assume both, which is why quarantine.h calls them qualified.
 - **Give the library other memory, if the allocator is the process's malloc.** The library never touches
   a granule. It keeps its records in memory from malloc, unless you first call `quarantine_use_allocator`,
-  as hosts/c/own_memory.c does.
+  as hosts/c/own_memory.c does. Don't give each block a mapping of its own. Ten million granules take about
+  80,000 blocks, and by default Linux allows a process 65,530 mappings.
 - **Compile quarantine_rt.c with `-ftls-model=initial-exec`,** as above, if that malloc is a shared object.
   Otherwise the loader may call malloc from inside `hold` or `release`, which deadlocks on your lock.
   hosts/c/process_malloc.c is such an allocator.

@@ -2,9 +2,12 @@
 // gives the library pages of its own for its records, and checks that it then leaves malloc alone.
 // It's linked with --wrap for malloc, calloc, realloc and free.
 #define _GNU_SOURCE
+#include <pthread.h>
 #include <stdio.h>
 #include <stdlib.h>
+#include <string.h>
 #include <sys/mman.h>
+#include <unistd.h>
 
 #include "quarantine.h"
 
@@ -18,38 +21,120 @@ void __wrap_calloc(void) { fail("calloc was called"); }
 void __wrap_realloc(void) { fail("realloc was called"); }
 void __wrap_free(void) { fail("free was called"); }
 
+// The library asks for many small blocks, and Linux only allows a process 65,530 mappings by default. So small
+// blocks of one size share a mapping, called a slab. The library only has a few larger ones.
+enum { LARGEST_SMALL_BLOCK = 65536, SLAB_PLACES = 1024 };
+
+// This takes up the slab's first place.
+typedef struct Slab {
+  struct Slab *next;
+  size_t place_size, free_count;
+  uint16_t free_places[SLAB_PLACES - 1];
+} Slab;
+
 // This comes before each block, and keeps the block aligned as malloc's are.
 typedef union {
-  size_t mapped_size;
+  struct {
+    size_t mapped_size;
+    Slab *slab;  // It's NULL for a block that has its own mapping.
+  };
   max_align_t alignment;
 } Header;
 
-static size_t mapped_bytes;
+// All quarantines share the slabs. The lock is only taken inside the library's calls, so it's free at any fork
+// that waits for those.
+static Slab *slabs;
+static pthread_mutex_t slabs_lock = PTHREAD_MUTEX_INITIALIZER;
+
+// This counts the blocks' pages, and not the slabs' free places.
+static _Atomic size_t mapped_bytes;
+
+static void *map_pages(size_t size) {
+  void *start = mmap(NULL, size, PROT_READ | PROT_WRITE, MAP_PRIVATE | MAP_ANONYMOUS, -1, 0);
+  return start == MAP_FAILED ? NULL : start;
+}
+
+static Header *take_place(size_t size) {
+  Slab *slab = slabs;
+  while (slab != NULL && (slab->place_size != size || slab->free_count == 0)) slab = slab->next;
+  if (slab == NULL) {
+    if ((slab = map_pages(SLAB_PLACES * size)) == NULL) return NULL;
+    *slab = (Slab){.next = slabs, .place_size = size};
+    for (int place = SLAB_PLACES - 1; place > 0; place--) slab->free_places[slab->free_count++] = place;
+    slabs = slab;
+  }
+
+  Header *header = (Header *)((char *)slab + slab->free_places[--slab->free_count] * size);
+  header->slab = slab;
+  return header;
+}
+
+static void give_back_place(Header *header) {
+  Slab *slab = header->slab;
+  slab->free_places[slab->free_count++] = ((char *)header - (char *)slab) / slab->place_size;
+  if (slab->free_count < SLAB_PLACES - 1) {
+    // Unlike munmap, this doesn't split the mapping. It leaves zeros, but is refused for locked pages.
+    if (madvise(header, slab->place_size, MADV_DONTNEED) != 0) memset(header, 0, slab->place_size);
+    return;
+  }
+
+  Slab **link = &slabs;
+  while (*link != slab) link = &(*link)->next;
+  *link = slab->next;
+  munmap(slab, SLAB_PLACES * slab->place_size);
+}
+
+static size_t mapped_size_for(size_t size) {
+  size_t page = getpagesize();
+  return (sizeof(Header) + size + page - 1) / page * page;
+}
 
 static void *finish_block(Header *header, size_t mapped_size) {
-  if (header == MAP_FAILED) return NULL;
-  mapped_bytes += mapped_size - header->mapped_size;  // A new mapping is all zeros.
+  if (header == NULL) return NULL;
+  mapped_bytes += mapped_size - header->mapped_size;  // A new mapping or a free place is all zeros.
   header->mapped_size = mapped_size;
   return header + 1;
 }
 
 static void *map_block(size_t size) {
-  size += sizeof(Header);
-  return finish_block(mmap(NULL, size, PROT_READ | PROT_WRITE, MAP_PRIVATE | MAP_ANONYMOUS, -1, 0), size);
-}
+  size = mapped_size_for(size);
+  if (size > LARGEST_SMALL_BLOCK) return finish_block(map_pages(size), size);
 
-static void *resize_block(void *block, size_t size) {
-  if (block == NULL) return map_block(size);
-  Header *header = (Header *)block - 1;
-  size += sizeof(Header);
-  return finish_block(mremap(header, header->mapped_size, size, MREMAP_MAYMOVE), size);
+  pthread_mutex_lock(&slabs_lock);
+  Header *header = take_place(size);
+  pthread_mutex_unlock(&slabs_lock);
+  return finish_block(header, size);
 }
 
 static void unmap_block(void *block) {
   if (block == NULL) return;
   Header *header = (Header *)block - 1;
   mapped_bytes -= header->mapped_size;
-  munmap(header, header->mapped_size);
+  if (header->slab == NULL) {
+    munmap(header, header->mapped_size);
+    return;
+  }
+
+  pthread_mutex_lock(&slabs_lock);
+  give_back_place(header);
+  pthread_mutex_unlock(&slabs_lock);
+}
+
+static void *resize_block(void *block, size_t size) {
+  if (block == NULL) return map_block(size);
+  Header *header = (Header *)block - 1;
+  size_t old_size = header->mapped_size, new_size = mapped_size_for(size);
+  if (new_size == old_size) return block;
+  if (header->slab == NULL && new_size > LARGEST_SMALL_BLOCK) {
+    header = mremap(header, old_size, new_size, MREMAP_MAYMOVE);
+    return header == MAP_FAILED ? NULL : finish_block(header, new_size);
+  }
+
+  void *moved = map_block(size);
+  if (moved == NULL) return NULL;
+  memcpy(moved, block, (new_size < old_size ? new_size : old_size) - sizeof(Header));
+  unmap_block(block);
+  return moved;
 }
 
 static const quarantine_Allocator pages = {

@@ -157,6 +157,69 @@ static void test_explanations_with_no_memory_left(void) {
   quarantine_drop_Quarantine(&quarantine);
 }
 
+static void expect_site(uint64_t n, bool is_known) {
+  quarantine_ExplanationOrNone found = quarantine_Quarantine_explain(&quarantine, 0x1000 + n * 16, 1);
+  if (found.is_some != is_known || (is_known && found.value.site != n)) abort();
+}
+
+static void set_limit(uint64_t limit, uint64_t remembered) {
+  if (!quarantine_Quarantine_set_history_limit(&quarantine, limit)) abort();
+  if (quarantine_Quarantine_remembered_count(&quarantine) != (int64_t)remembered) abort();
+}
+
+static void hold_nth(uint64_t n) {
+  quarantine_Granule granule = {.address = 0x1000 + n * 16, .size = 16, .tag = 1};
+  if (quarantine_Quarantine_hold_with_site(&quarantine, &granule, n).kind != quarantine_NothingOrRejection_ok) abort();
+}
+
+static void release_nth(uint64_t n) {
+  if (release().address != 0x1000 + n * 16) abort();
+}
+
+static void *lower_to_a_thousand(void *unused) {
+  set_limit(1000, 1000);
+  return unused;
+}
+
+// Returns the bytes that are then in use. With a limit of 0, those are just the records'.
+static size_t free_2500_and_release_2000(uint64_t limit) {
+  allowed_bytes = SIZE_MAX;
+  start(1);
+  set_limit(limit, 0);
+  for (uint64_t n = 0; n < 2500; n++) hold_nth(n);
+  for (uint64_t n = 0; n < 2000; n++) release_nth(n);
+  return used_bytes;
+}
+
+static void test_lowering_the_limit_with_no_memory_left(void) {
+  size_t record_bytes = free_2500_and_release_2000(0);
+  for (uint64_t n = 2000; n < 2500; n++) release_nth(n);
+  size_t last_record_bytes = used_bytes;
+  quarantine_drop_Quarantine(&quarantine);
+
+  // Being short of memory may be a thread's first reason to call the library.
+  free_2500_and_release_2000(1048576);
+  allowed_bytes = 0;
+  pthread_t thread;
+  if (pthread_create(&thread, NULL, lower_to_a_thousand, NULL) != 0 || pthread_join(thread, NULL) != 0) abort();
+  if (used_bytes - record_bytes > 318144) abort();
+  expect_site(999, false);
+  expect_site(1000, true);
+
+  for (uint64_t n = 2000; n < 2500; n++) release_nth(n);
+  expect_site(1499, false);
+  expect_site(1500, true);
+
+  set_limit(1, 1);
+  expect_site(2498, false);
+  expect_site(2499, true);
+
+  set_limit(0, 0);
+  expect_site(2499, false);
+  if (used_bytes != last_record_bytes) abort();
+  quarantine_drop_Quarantine(&quarantine);
+}
+
 enum { RENEWED = 1000000 };
 
 static quarantine_Granule scattered_granule(uint64_t n) {
@@ -204,6 +267,7 @@ int main(void) {
   test_one_burst(10000);
   test_history_limits();
   test_explanations_with_no_memory_left();
+  test_lowering_the_limit_with_no_memory_left();
   test_renewals_with_no_memory_left();
 
   // The addresses go up, go down, or are scattered.

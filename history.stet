@@ -17,13 +17,22 @@ pub type History {
 
 pub fn History.new() -> History { History {} }
 
-// Forgets the earliest releases that no longer fit, and moves the rest to memory of the new size.
 pub fn History.set_limit(edit self, limit: HistoryLimit) {
   claim @limit == limit
   claim @releases.items() == (old @releases.items())[max(old @releases.size - limit, 0)..]
 
-  if limit == @limit { return }
+  if limit < @limit { @lower_limit(limit) } else if limit > @limit { @move(limit) }
+}
 
+// A caller lowers the limit when memory is short.
+fn History.lower_limit(edit self, limit: HistoryLimit) {
+  claim never allocates
+
+  @move(limit)
+}
+
+// Forgets the earliest releases that no longer fit, and moves the rest to memory of the new size.
+fn History.move(edit self, limit: HistoryLimit) {
   var kept = Deque<Release>()
   kept.reserve(limit)
   first_kept = max(@releases.size - limit, 0)

@@ -220,6 +220,45 @@ static void test_lowering_the_limit_with_no_memory_left(void) {
   quarantine_drop_Quarantine(&quarantine);
 }
 
+static uint64_t draw_limit(unsigned *seed) {
+  uint64_t power_of_two = 1 << rand_r(seed) % 13;
+  uint64_t limits[] = {0, power_of_two - 1, power_of_two, power_of_two + 1, power_of_two + 2, rand_r(seed) % 5000};
+  return rand_r(seed) % 100 == 0 ? 1048576 : limits[rand_r(seed) % 6];
+}
+
+// Only a higher limit gets any memory, however full the history is and wherever it has wrapped around.
+static void test_any_history_limits(void) {
+  allowed_bytes = 2 * BYTES_EACH;
+  start(1);
+  hold_nth(0);
+  release_nth(0);
+  size_t record_bytes = used_bytes;
+
+  unsigned seed = 1;
+  uint64_t limit = 0, released = 1, remembered = 0;
+  for (int round = 0; round < 3000; round++) {
+    uint64_t old_limit = limit;
+    limit = draw_limit(&seed);
+    if (remembered > limit) remembered = limit;
+    allowed_bytes = limit > old_limit ? SIZE_MAX : 0;
+    set_limit(limit, remembered);
+    if (used_bytes - record_bytes > history_bytes(limit) + (limit > 0 ? 256 * 1024 : 0)) abort();
+
+    allowed_bytes = used_bytes + 2 * BYTES_EACH;
+    for (int left = rand_r(&seed) % 2 ? rand_r(&seed) % 6000 : 0; left > 0; left--) {
+      hold_nth(released);
+      release_nth(released++);
+      if (remembered < limit) remembered++;
+    }
+
+    expect_site(released - remembered - 1, false);
+    for (uint64_t n = released - remembered; n < released; n += 97) expect_site(n, true);
+    expect_site(released - 1, remembered > 0);
+  }
+
+  quarantine_drop_Quarantine(&quarantine);
+}
+
 enum { RENEWED = 1000000 };
 
 static quarantine_Granule scattered_granule(uint64_t n) {
@@ -268,6 +307,7 @@ int main(void) {
   test_history_limits();
   test_explanations_with_no_memory_left();
   test_lowering_the_limit_with_no_memory_left();
+  test_any_history_limits();
   test_renewals_with_no_memory_left();
 
   // The addresses go up, go down, or are scattered.

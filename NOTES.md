@@ -36,6 +36,7 @@
 17. No free or resize of a held block makes a sample allocator give one byte to two live allocations.
 18. In the demo, a bad pointer never changes which granules are live, held or free. A stale one whose tag has
     come round again on a live granule is the same as a good one, and counts as that.
+19. Lowering the history limit never asks for memory.
 
 ## Other rules
 - A granule of size 0 is held like any other, and so is one at address 0.
@@ -52,3 +53,4 @@
 - In the demo, a pointer into the middle of a granule gets the report that the granule's start would get. It can
   store to a live granule, but not free it. Any use or free of a pointer outside the arena is caught.
 - With own_memory.c's pages, the records of ten million granules use fewer than 1,000 of the process's mappings.
+- The history takes at most 56 bytes for each place in its limit and 256 KiB more, even once that's been lowered.

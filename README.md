@@ -155,7 +155,7 @@ interrupted.
 - **There's no largest granule,** beyond the last address and the total of 2^63 - 1 bytes. So a corrupt
   size, such as a terabyte, is believed if it overlaps nothing that's held. It then exceeds the budget, so
   that every earlier granule is released at its minimum age, and a free inside it is a double free.
-- **The records have no limit, and running out of memory for them, or for the history, aborts the
+- **The records have no limit, and running out of memory for them, or for a higher history limit, aborts the
   process.** The budget counts only the granules' sizes, so those of size 0 never exceed it.
 
 ### Memory and time
@@ -163,9 +163,9 @@ The records take up to 240 bytes for each granule at the peak, so set aside that
 allocator's rounding and gaps. The first granule counts as two. The budget doesn't include the records.
 `release` gives some of their memory back, and never asks for more.
 
-The history takes 56 bytes for each place in its limit, which is 56 MiB at the largest. A limit of 1 to 3
-counts as 4. All of that is taken by `set_history_limit`, before it gives back the old limit's memory, so
-there has to be room for both, even when you lower it. A limit of 0 takes none.
+The history takes 48 bytes for each place in its limit, and up to 100 KiB more. That's just over 48 MiB at the
+largest, and a limit of 0 takes none. Raising the limit takes all of that at once, and may need another 100 KiB
+while it does. Lowering it asks for no memory, and gives back what the new limit doesn't need.
 
 A free and its release together took about this long, both with no history and with the largest. The times
 varied up to twofold between runs.
@@ -183,7 +183,8 @@ A renewal took 0.03 µs with a thousand granules held, 1 µs with a million and 
 
 An explanation looks at every remembered granule, which took 3 µs for a thousand and 12 ms for 1,048,576.
 Finding the held one adds 0.03 µs with a thousand held, and 2 µs with ten million. Changing the history limit
-takes time in proportion to the new one, which was 30 ms for the largest.
+takes time in proportion to the larger of the two at most. Raising it from 0 to the largest took 30 ms, and
+lowering it from there took a few.
 
 ## What's proved
 These hold for any calls, as long as C keeps to the rules above and those at the top of quarantine.h. A free
@@ -251,8 +252,10 @@ addresses, budget changes, double frees, ticks that go backwards and threads tha
 needs no memory, and that its records fit in the memory given above, and don't leak or grow under a steady
 load. The demo's allocator is tested with random frees, both good and bad, and its reports with examples.
 
-The history's memory is only tested too: that it's the size given above, and that `release` needs no more
-when it fills or wraps around. So is the speed of a free, a release and an explanation with the largest history.
+The history's memory is tested too: that it's within the size given above, that `release` needs no more when it
+fills or wraps around, and that lowering the limit needs none. The compiler also checks that the history's own
+code for those last two never allocates. The speed of a free, a release and an explanation with the largest
+history is only tested.
 That a renewal is quick and asks for no memory is only tested, by a million at scattered addresses with no
 memory left. Tests call `explain` and `renew` from real fault handlers.
 

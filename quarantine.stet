@@ -131,7 +131,7 @@ pub type Quarantine {
   claim every arrival in @queue { arrival.freed_at <= arrival.aged_from <= @last_reading }
   // What's remembered is the latest releases, each with its own free, up to the caller's limit.
   claim @history.limit == @ledger.history_limit
-  claim @history.releases.items() == @ledger.remembered()
+  claim @history.releases() == @ledger.remembered()
   // No method puts another quarantine, with its own ledger, in this one's place. Only a free, a
   // renewal and a release may read the ticks, and they claim just what they do to the granules and
   // the time.
@@ -170,7 +170,7 @@ export fn Quarantine.count(self) -> Int {
 export fn Quarantine.remembered_count(self) -> Int {
   claim result == @ledger.remembered_count and result <= @ledger.history_limit
 
-  @history.releases.size
+  @history.size
 }
 
 // Returns the held granule that starts at this address, if there is one.
@@ -225,7 +225,7 @@ export fn Quarantine.explain(self, address: u64, tag: u64) -> Explanation? uses 
   // Granules are released in the order of their frees, so this goes from the earliest free to the
   // latest.
   var best: Explanation? = none
-  for i in 0..@history.releases.size {
+  for i in 0..@history.size {
     invariant (best is not none) == remembered[..i].any(done => covers(done.free.granule, address))
     invariant (best?.matches else 0)
       == remembered[..i].count(done => is_match(done.free, address, tag))
@@ -237,9 +237,9 @@ export fn Quarantine.explain(self, address: u64, tag: u64) -> Explanation? uses 
         and is_best(remembered[..i], Release { free: found.free(), tick }, address, tag)
     }
 
-    // There's always one. A plain loop over the Deque would keep a guard, and quarantine.h would
-    // then warn that this call may stop.
-    if @history.releases.get(i) is some(release) {
+    // There's always one. A plain index would keep a guard, and quarantine.h would then warn that
+    // this call may stop.
+    if @history.get(i) is some(release) {
       consider(edit best, release.free, release.tick, address, tag)
     }
   }
@@ -277,9 +277,9 @@ export fn Quarantine.set_budget(edit self, budget: u64) {
   @ledger.note_budget(budget)
 }
 
-// Sets how many released granules are remembered, and takes the memory for them. A lower limit
-// forgets the earliest released. Returns false, and changes nothing, if it's above
-// `max_history_limit`.
+// Sets how many released granules are remembered. A higher limit takes the memory for them. A lower
+// one forgets the earliest released, gives memory back and asks for none. Returns false, and
+// changes nothing, if it's above `max_history_limit`.
 export fn Quarantine.set_history_limit(edit self, limit: u64) -> Bool {
   claim result == (limit <= max_history_limit)
   claim if result {

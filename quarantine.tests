@@ -271,7 +271,11 @@ test "a free with a site is rejected like any other, and changes nothing" {
 }
 
 fn remembered(quarantine: Quarantine) -> List<Granule> {
-  quarantine.history.releases.map(release => release.free.granule)
+  history = quarantine.history
+  List.filled_by(
+    history.size,
+    i => (history.get(i) else panic("a release is missing")).free.granule,
+  )
 }
 
 test "a full history forgets the earliest released, and by default nothing is remembered" {

@@ -32,5 +32,6 @@ dist/own_memory_tests
 bytes_each() { sed -n "s/^$1.* \([0-9]*\) bytes for each .*/\1/p" README.md; }
 
 compile record_size -DBYTES_EACH="$(bytes_each 'The records take')" \
-  -DHISTORY_BYTES_EACH="$(bytes_each 'The history takes')"
+  -DHISTORY_BYTES_EACH="$(bytes_each 'The history takes')" \
+  -DHISTORY_SPARE_KIB="$(sed -n 's/^The history takes.* up to \([0-9]*\) KiB more.*/\1/p' README.md)"
 dist/record_size

@@ -1,5 +1,6 @@
 // Gives the library just the memory that README.md says its records and its history take, which
-// test/hosts.sh passes in as BYTES_EACH and HISTORY_BYTES_EACH. If it needs more, it aborts with "Memory".
+// test/hosts.sh passes in as BYTES_EACH, HISTORY_BYTES_EACH and HISTORY_SPARE_KIB. If it needs more, it aborts
+// with "Memory".
 #include <pthread.h>
 #include <stdlib.h>
 #include <string.h>
@@ -107,11 +108,13 @@ static void test_every_count(size_t last_count, uint64_t new_stride, int release
   quarantine_drop_Quarantine(&quarantine);
 }
 
-static size_t history_bytes(uint64_t limit) { return (limit > 0 && limit < 4 ? 4 : limit) * HISTORY_BYTES_EACH; }
+static size_t history_bytes(uint64_t limit) {
+  return limit == 0 ? 0 : limit * HISTORY_BYTES_EACH + HISTORY_SPARE_KIB * 1024;
+}
 
 // Each limit follows the one before on the same quarantine, and the history then fills and wraps around.
 static void test_history_limits(void) {
-  uint64_t limits[] = {1, 3, 5, 1000, 1001, 999, 1048576, 1048575, 17, 0, 64, 64, 0}, old_limit = 0;
+  uint64_t limits[] = {1, 3, 5, 1000, 1001, 999, 1048575, 1048576, 1048575, 1048066, 2, 17, 0, 64, 64, 0}, old_limit = 0;
   allowed_bytes = 2 * BYTES_EACH;
   start(1);
   hold_another();
@@ -119,9 +122,10 @@ static void test_history_limits(void) {
   size_t record_bytes = used_bytes;
 
   for (size_t i = 0; i < sizeof limits / sizeof *limits; old_limit = limits[i++]) {
-    allowed_bytes = record_bytes + history_bytes(old_limit) + history_bytes(limits[i]);
+    allowed_bytes = limits[i] > old_limit ? record_bytes + history_bytes(limits[i]) + HISTORY_SPARE_KIB * 1024 : 0;
     if (!quarantine_Quarantine_set_history_limit(&quarantine, limits[i])) abort();
-    if (used_bytes != record_bytes + history_bytes(limits[i])) abort();
+    size_t taken = used_bytes - record_bytes;
+    if (taken < limits[i] * HISTORY_BYTES_EACH || taken > history_bytes(limits[i])) abort();
 
     allowed_bytes = 2 * BYTES_EACH + history_bytes(limits[i]);
     for (uint64_t n = 0; n < limits[i] * 3 / 2 + 10; n++) {
@@ -242,7 +246,7 @@ static void test_any_history_limits(void) {
     if (remembered > limit) remembered = limit;
     allowed_bytes = limit > old_limit ? SIZE_MAX : 0;
     set_limit(limit, remembered);
-    if (used_bytes - record_bytes > history_bytes(limit) + (limit > 0 ? 256 * 1024 : 0)) abort();
+    if (used_bytes - record_bytes > history_bytes(limit)) abort();
 
     allowed_bytes = used_bytes + 2 * BYTES_EACH;
     for (int left = rand_r(&seed) % 2 ? rand_r(&seed) % 6000 : 0; left > 0; left--) {

@@ -1,12 +1,7 @@
 # Notes
 
 ## Open questions
-1. **Should a renewed granule go to the back of the line?** The ticket restarts its age "as if it had only just
-   come in", but doesn't lift rule 2, and none of its cases decides it. So it keeps its place, and the granules
-   that were freed after it wait for it. Say that the minimum age is 10, A and then B are freed at tick 0, and
-   A is renewed at 8. Nothing is released until 18, and then A comes before B. The cost is that a pointer which
-   keeps faulting can stop every release, while the bytes held grow past the budget without limit. Sending A to
-   the back would release B at 10, but rule 2 would have to count a renewal as a free.
+None.
 
 ## Rules that must always hold
 1. A granule is released only when the bytes held exceed the budget and it has reached the minimum age.

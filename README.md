@@ -105,6 +105,9 @@ The allocator has to:
 The library needs no random bytes, so a sandbox may forbid `getentropy`. It only asks the system for memory,
 and to report an abort.
 
+Linking the library loses indirect branch tracking, for the whole program or shared object, and the linker gives
+no warning. That holds even if your C is compiled with `-fcf-protection`.
+
 ### The history
 A quarantine remembers the granules that it released most recently, up to its history limit, which starts
 at 0. Lowering the limit forgets the earliest released first, as does a release into a full history. Raising
@@ -125,6 +128,8 @@ Within one tick, the later free is the more recent.
 | `site`, `freed_at` | The site and the tick of its free. |
 | `released_at` | The tick that its release read. Its `is_some` is false while the granule is held. |
 | `matches` | How many candidates have the tag. 0 warns that the answer is a guess, and 2 or more that the tag has been reused. |
+
+**Even an answer with 1 match may name the wrong free,** once the right one has been forgotten and its tag reused.
 
 It reads no tick, asks for no memory and changes nothing, so a fault handler may call it. But like any call,
 it mustn't overlap one that changes the quarantine, on another thread or in the code that the signal
@@ -178,6 +183,9 @@ varied up to twofold between runs.
 
 A million frees at scattered addresses, and then their release, took two seconds. A free that makes the
 records grow takes time in proportion to their size, which was a tenth of a second on the way to ten million.
+
+Past ten million granules, doubling a burst makes its release take about four times as long. Forty million took
+a minute.
 
 A renewal took 0.03 µs with a thousand granules held, 1 µs with a million and 1.5 µs with ten million.
 

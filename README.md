@@ -258,7 +258,14 @@ The C programs in hosts/c/ test the built library with bursts of two million fre
 addresses, budget changes, double frees, ticks that go backwards and threads that share a lock, all with
 `getentropy` failing. They also test that it leaves malloc alone when it's given other memory, that `release`
 needs no memory, and that its records fit in the memory given above, and don't leak or grow under a steady
-load. The demo's allocator is tested with random frees, both good and bad, and its reports with examples.
+load.
+
+Nothing is proved about the sample allocators, which are in C. Each is tested with examples and with random calls:
+- demo.c, with uses and frees through good and bad pointers, in and outside its arena.
+- process_malloc.c, with frees and resizes of live and held blocks, and with forks beside busy threads. It has no
+  tags, so it doesn't catch a free or a resize of a block that has already been released.
+- own_memory.c, with blocks of many sizes on several threads, and with ten million granules in fewer than 1,000
+  mappings.
 
 The history's memory is tested too: that it's within the size given above, that `release` needs no more when it
 fills or wraps around, and that lowering the limit needs none. The compiler also checks that the history's own

@@ -47,5 +47,4 @@ None.
   of it. A block that grows may get half as much room again as it had.
 - In the demo, a pointer into the middle of a granule gets the report that the granule's start would get. It can
   store to a live granule, but not free it. Any use or free of a pointer outside the arena is caught.
-- With own_memory.c's pages, the records of ten million granules use fewer than 1,000 of the process's mappings.
 - The history takes at most 56 bytes for each place in its limit and 256 KiB more, even once that's been lowered.

@@ -190,9 +190,8 @@ a minute.
 A renewal took 0.03 µs with a thousand granules held, 1 µs with a million and 1.5 µs with ten million.
 
 An explanation looks at every remembered granule, which took 3 µs for a thousand and 12 ms for 1,048,576.
-Finding the held one adds 0.03 µs with a thousand held, and 2 µs with ten million. Changing the history limit
-takes time in proportion to the larger of the two at most. Raising it from 0 to the largest took 30 ms, and
-lowering it from there took a few.
+Finding the held one adds 0.03 µs with a thousand held, and 2 µs with ten million. Raising the history limit from 0
+to the largest took 30 ms, and lowering it from there to 1,000 took under 10 ms.
 
 ## What's proved
 These hold for any calls, as long as C keeps to the rules above and those at the top of quarantine.h. A free

@@ -1,20 +1,10 @@
+import ./tests/helpers { FakeTicks, at, holding }
+
 const a = Granule { address: 0x1000, size: 16, tag: 1 }
 const b = Granule { address: 0x2000, size: 32, tag: 2 }
 const c = Granule { address: 0x3000, size: 64, tag: 3 }
 
-type FakeTicks { count: u64 = 0 }
-
-FakeTicks is Ticks {
-  fn now(self, _previous: u64) -> u64 { @count }
-}
-
 with Ticks = FakeTicks {}
-
-fn holding(granules: [Granule], budget: u64 = 0, min_age: u64 = 0) -> Quarantine {
-  var quarantine = Quarantine.new(budget, min_age)
-  for granule in granules { quarantine.hold(granule) }
-  quarantine
-}
 
 fn release_all(edit quarantine: Quarantine) -> List<Granule> {
   var released = List<Granule>()
@@ -65,8 +55,6 @@ test "a double free is rejected whatever its size and tag, and changes nothing" 
   expect quarantine.hold(again) fails :double_free(a)
   expect stored(quarantine) == before
 }
-
-fn at(address: u64, size: u64, tag: u64) -> Granule { Granule { address, size, tag } }
 
 test "a free inside a held granule is a double free, until that's released" {
   whole = at(0x1000, 64, 3)

@@ -1,15 +1,8 @@
 // Examples of explanations, as a caller sees them.
 import /quarantine { Explanation, Granule, Quarantine, Ticks }
-
-type FakeTicks { count: u64 = 0 }
-
-FakeTicks is Ticks {
-  fn now(self, _previous: u64) -> u64 { @count }
-}
+import ./helpers { FakeTicks, at }
 
 with Ticks = FakeTicks {}
-
-fn at(address: u64, size: u64, tag: u64) -> Granule { Granule { address, size, tag } }
 
 fn remembering(limit: u64) -> Quarantine {
   var quarantine = Quarantine.new(0, 0)

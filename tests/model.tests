@@ -1,6 +1,7 @@
 // Compares the library with a plain list that follows the words of SPEC.md and NOTES.md.
 import random
 import /quarantine { Explanation, Granule, Quarantine, Ticks }
+import ./helpers { FakeTicks }
 
 // `serial` counts the frees, since several may have one tick.
 data Freed {
@@ -87,12 +88,6 @@ fn Model.explain(self, address: u64, tag: u64) -> Explanation? {
     released_at: chosen.released_at,
     matches: matching.size,
   }
-}
-
-type FakeTicks { count: u64 = 0 }
-
-FakeTicks is Ticks {
-  fn now(self, _previous: u64) -> u64 { @count }
 }
 
 with Ticks = FakeTicks {}

@@ -1,23 +1,12 @@
 // Examples of renewals, as a caller sees them.
 import /quarantine { Explanation, Granule, Quarantine, Ticks }
-
-shared type FakeTicks { count: u64 = 0 }
-
-FakeTicks is Ticks {
-  fn now(self, _previous: u64) -> u64 { @count }
-}
+import ./helpers { FakeTicks, holding }
 
 with Ticks = FakeTicks {}
 
 const a = Granule { address: 0x1000, size: 64, tag: 3 }
 const b = Granule { address: 0x3000, size: 16, tag: 4 }
 const c = Granule { address: 0x4000, size: 16, tag: 5 }
-
-fn holding(granules: [Granule], budget: u64 = 0, min_age: u64 = 10) -> Quarantine {
-  var quarantine = Quarantine.new(budget, min_age)
-  for granule in granules { quarantine.hold(granule) }
-  quarantine
-}
 
 fn Quarantine.renew_at(edit self, tick: u64, address: u64) -> Granule? {
   Ticks.count = tick
@@ -30,14 +19,14 @@ fn Quarantine.release_at(edit self, tick: u64) -> Granule? {
 }
 
 test "a renewal reads the tick once, and the granule's age starts again from it" {
-  var quarantine = holding([a])
+  var quarantine = holding([a], min_age: 10)
   expect quarantine.renew_at(8, 0x1018) == a and Ticks.now.calls.size == 2
   expect quarantine.release_at(10) is none and quarantine.release_at(17) is none
   expect quarantine.release_at(18) == a
 }
 
 test "a granule that's already old enough can be renewed, and the latest renewal counts" {
-  var quarantine = holding([a])
+  var quarantine = holding([a], min_age: 10)
   expect quarantine.renew_at(50, 0x103f) == a and quarantine.renew_at(55, 0x1000) == a
   expect quarantine.release_at(60) is none and quarantine.release_at(64) is none
   expect quarantine.release_at(65) == a
@@ -45,7 +34,7 @@ test "a granule that's already old enough can be renewed, and the latest renewal
 
 test "only a covered byte renews a granule, and an earlier granule isn't delayed" {
   empty = Granule { address: 0x2000, size: 0, tag: 7 }
-  var quarantine = holding([a, empty])
+  var quarantine = holding([a, empty], min_age: 10)
   for address in [u64(0x0fff), 0x1040, 0x2001] { expect quarantine.renew_at(5, address) is none }
   expect Ticks.now.calls.size == 2
   expect quarantine.renew(0x2000) == empty
@@ -54,7 +43,7 @@ test "only a covered byte renews a granule, and an earlier granule isn't delayed
 }
 
 test "a renewed granule is explained by its free, and isn't brought back once it's released" {
-  var quarantine = holding([])
+  var quarantine = holding([], min_age: 10)
   expect quarantine.set_history_limit(4)
   Ticks.count = 5
   quarantine.hold_with_site(a, 0xA1)
@@ -81,7 +70,7 @@ test "a renewed granule is explained by its free, and isn't brought back once it
 }
 
 test "a renewed granule still stays while it's within the budget" {
-  var quarantine = holding([a], budget: 64)
+  var quarantine = holding([a], budget: 64, min_age: 10)
   expect quarantine.renew_at(3, 0x1000) == a
   expect quarantine.release_at(100) is none
   quarantine.set_budget(0)
@@ -96,21 +85,21 @@ test "the last address can be renewed, and with no minimum age that delays nothi
 }
 
 test "a renewal whose minimum age ends after the last tick keeps the granule for good" {
-  var quarantine = holding([a])
+  var quarantine = holding([a], min_age: 10)
   expect quarantine.renew_at(u64.max_value() - 9, a.address) == a
   expect quarantine.release_at(u64.max_value()) is none
 }
 
 // These two follow from rule 2 in NOTES.md.
 test "a renewed granule keeps its place, and a later one waits for it but keeps its own age" {
-  var quarantine = holding([a, b, c])
+  var quarantine = holding([a, b, c], min_age: 10)
   expect quarantine.renew_at(8, b.address) == b
   expect quarantine.release_at(10) == a and quarantine.release_at(17) is none
   expect quarantine.release_at(18) == b and quarantine.release_at(18) == c
 }
 
 test "granules are released in the order of their frees, and not of their renewals" {
-  var quarantine = holding([a, b])
+  var quarantine = holding([a, b], min_age: 10)
   expect quarantine.renew_at(2, b.address) == b and quarantine.renew_at(4, a.address) == a
   expect quarantine.release_at(13) is none
   expect quarantine.release_at(14) == a and quarantine.release_at(14) == b

@@ -139,6 +139,28 @@ test "an empty granule at address 0 is held like any other" {
   expect quarantine.hold(empty) fails :double_free(empty)
 }
 
+test "an empty granule that was freed last stays until a later free exceeds the budget" {
+  empty = at(0x2000, 0, 2)
+  later = at(0x3000, 16, 3)
+  var quarantine = holding([a, empty])
+  expect quarantine.release() == a
+  readings = Ticks.now.calls.size
+  expect quarantine.release() is none and Ticks.now.calls.size == readings
+  expect quarantine.count() == 1 and quarantine.bytes_held() == 0
+  quarantine.hold(later)
+  expect release_all(edit quarantine) == [empty, later]
+}
+
+test "a size of a terabyte is believed, and pushes earlier granules out at their minimum age" {
+  huge = at(0x10000, 1 << 40, 2)
+  var quarantine = holding([a, huge], budget: 4096, min_age: 10)
+  expect quarantine.hold(at(0x10000 + (1 << 39), 16, 3)) fails :double_free(huge)
+  Ticks.count = 9
+  expect quarantine.release() is none
+  Ticks.count = 10
+  expect release_all(edit quarantine) == [a, huge]
+}
+
 test "an empty quarantine releases nothing" {
   var quarantine = holding([])
   expect quarantine.release() is none
@@ -198,6 +220,19 @@ test "each reading is checked against the one before, even one that released not
   expect quarantine.release() is none
   quarantine.hold(b)
   expect Ticks.now.calls.map(call => call.args.previous) == [0, 3, 8]
+}
+
+test "each quarantine checks a reading against its own last one" {
+  Ticks.count = 100
+  var first = holding([a], min_age: 10)
+  Ticks.count = 5
+  var second = holding([a], min_age: 10)
+  Ticks.count = 15
+  expect second.release() == a and first.bytes_held() == 16
+  Ticks.count = 109
+  expect first.release() is none
+  Ticks.count = 110
+  expect first.release() == a
 }
 
 test "a lower budget releases down to it, but only granules that are old enough" {

@@ -101,6 +101,16 @@ test "a reused tag gives its latest free, even within one tick, and counts the m
   expect quarantine.explain(0x1000, 3) == held(granule, offset: 0, site: 4, matches: 3)
 }
 
+test "a reused tag has just one match once its earlier free has been forgotten" {
+  granule = at(0x1000, 16, 3)
+  var quarantine = remembering(1)
+  free_and_release(edit quarantine, granule, 0xA)
+  free_and_release(edit quarantine, at(0x2000, 16, 3), 0)
+  expect quarantine.explain(0x1000, 3) is none
+  quarantine.hold_with_site(granule, 0xB)
+  expect quarantine.explain(0x1008, 3) == held(granule, offset: 8, site: 0xB, matches: 1)
+}
+
 fn explained(quarantine: Quarantine, addresses: [u64]) -> List<u64> {
   addresses.filter(address => quarantine.explain(address, 1) is not none)
 }
@@ -121,6 +131,27 @@ test "a lower limit forgets the earliest released, and a higher one brings nothi
   expect quarantine.set_history_limit(1_048_576) and explained(quarantine, addresses) == [0x2000]
   expect quarantine.set_history_limit(0) and quarantine.remembered_count() == 0
   expect explained(quarantine, addresses) == []
+}
+
+fn nth_granule(n: u64) -> Granule { at(0x1000 + 16 * n, 16, 1) }
+
+fn expect_earliest_remembered(quarantine: Quarantine, n: u64) {
+  expect quarantine.explain(nth_granule(n - 1).address, 1) is none
+  expect quarantine.explain(nth_granule(n).address, 1)?.site == n
+}
+
+test "a history that has wrapped around keeps its order when the limit is raised" {
+  var quarantine = remembering(600)
+  for n in u64(0)..1000 { free_and_release(edit quarantine, nth_granule(n), n) }
+  expect quarantine.set_history_limit(2000) and quarantine.remembered_count() == 600
+  expect_earliest_remembered(quarantine, 400)
+
+  for n in u64(1000)..2400 { free_and_release(edit quarantine, nth_granule(n), n) }
+  expect quarantine.remembered_count() == 2000
+  expect_earliest_remembered(quarantine, 400)
+
+  free_and_release(edit quarantine, nth_granule(2400), 2400)
+  expect_earliest_remembered(quarantine, 401)
 }
 
 test "an empty granule and the last address are explained, held or released" {

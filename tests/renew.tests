@@ -1,6 +1,6 @@
 // Examples of renewals, as a caller sees them.
 import /quarantine { Explanation, Granule, Quarantine, Ticks }
-import ./helpers { FakeTicks, holding }
+import ./helpers { FakeTicks, at, holding }
 
 with Ticks = FakeTicks {}
 
@@ -90,7 +90,7 @@ test "a renewal whose minimum age ends after the last tick keeps the granule for
   expect quarantine.release_at(u64.max_value()) is none
 }
 
-// These two follow from rule 2 in NOTES.md.
+// These three follow from rule 2 in NOTES.md.
 test "a renewed granule keeps its place, and a later one waits for it but keeps its own age" {
   var quarantine = holding([a, b, c], min_age: 10)
   expect quarantine.renew_at(8, b.address) == b
@@ -103,4 +103,17 @@ test "granules are released in the order of their frees, and not of their renewa
   expect quarantine.renew_at(2, b.address) == b and quarantine.renew_at(4, a.address) == a
   expect quarantine.release_at(13) is none
   expect quarantine.release_at(14) == a and quarantine.release_at(14) == b
+}
+
+test "a granule that's renewed again and again stops all releases" {
+  first = at(0x1000, 16, 1)
+  second = at(0x2000, 16, 2)
+  var quarantine = holding([first, second], min_age: 10)
+  for tick in u64(9)..=90 by 9 {
+    expect quarantine.renew_at(tick, 0x1000) == first and quarantine.release() is none
+  }
+
+  expect quarantine.release_at(99) is none and quarantine.bytes_held() == 32
+  expect quarantine.release_at(100) == first and quarantine.release() == second
+  expect quarantine.release() is none
 }

@@ -1,6 +1,7 @@
 // Tests the allocator in process_malloc.c, since real ones will be copied from it. This is an ordinary
 // program, which test/release.sh runs with that one preloaded.
 #define _GNU_SOURCE
+#include <errno.h>
 #include <fcntl.h>
 #include <malloc.h>
 #include <pthread.h>
@@ -40,6 +41,10 @@ static void expect_held(void *block) {
   EXPECT(new_reports() == 1);
 }
 
+static void expect_filled(char *start, size_t size, char byte) {
+  for (size_t at = 0; at < size; at++) EXPECT(start[at] == byte);
+}
+
 static void expect_normal_exit(pid_t child) {
   int status;
   EXPECT(child > 0 && waitpid(child, &status, 0) == child);
@@ -70,6 +75,26 @@ static void test_moving_a_live_block(void) {
   EXPECT(moved != NULL && moved != block);
   for (int i = 0; i < 100; i++) EXPECT(moved[i] == i);
   EXPECT(malloc(100) != block);
+  expect_held(block);
+}
+
+static void expect_resize_to_be_rejected(void *block, size_t size) {
+  errno = 0;
+  EXPECT(realloc(block, size) == NULL && errno == EINVAL);
+  EXPECT(new_reports() == 1);
+}
+
+static void test_shrinking_a_live_block(void) {
+  char *block = memset(malloc(1000), 7, 1000);
+  EXPECT(realloc(block, 600) == block);
+  char *moved = realloc(block, 400);
+  EXPECT(moved != NULL && moved != block);
+  expect_filled(moved, 400, 7);
+  EXPECT(new_reports() == 0);
+
+  expect_resize_to_be_rejected(block + 8, 50);
+  expect_resize_to_be_rejected(block, 0);
+  free(moved);
   expect_held(block);
 }
 
@@ -120,10 +145,6 @@ static void give_up(int i) {
     held_bytes -= held[0].size;
     memmove(held, held + 1, --held_count * sizeof *held);
   }
-}
-
-static void expect_filled(char *start, size_t size, char byte) {
-  for (size_t at = 0; at < size; at++) EXPECT(start[at] == byte);
 }
 
 static void keep(int i, char *start, size_t size) {
@@ -349,6 +370,7 @@ int main(void) {
   void (*tests[])(void) = {
     test_resizing_a_held_block,
     test_moving_a_live_block,
+    test_shrinking_a_live_block,
     test_resizing_to_nothing,
     test_resizing_a_null_pointer,
     test_resizing_a_block_that_is_due,

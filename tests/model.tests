@@ -1,7 +1,8 @@
-// Compares the library with a plain list that follows the words of SPEC.md and NOTES.md.
+// Compares the library with a plain list that follows the words of SPEC.md and NOTES.md. It
+// shares no logic with the library, so that one slip can't change both.
 import random
 import /quarantine { Explanation, Granule, Quarantine, Ticks }
-import ./helpers { FakeTicks }
+import ./helpers { FakeTicks, at }
 
 // `serial` counts the frees, since several may have one tick.
 data Freed {
@@ -214,72 +215,109 @@ test "extreme numbers agree with the model" (min_age: Extreme, steps: List<Extre
   }
 }
 
-// Generated lists are short, so this keeps the queue and the history growing, shrinking and
-// wrapping around.
-test "bursts of frees and releases agree with the model" (seed: u64) {
-  var real = Quarantine.new(100, 3), model = Model { budget: 100, min_age: 3 }
-  var rng = random.new(seed)
-  for tag in u64(0)..20 {
-    if rng.below(3) == 0 {
-      limit = u64(rng.below(80))
+// Generated lists are short, so the tests below make many rounds of random calls.
+data Workload {
+  budget: u64,
+  min_age: u64,
+  rounds: Int,
+  // How many of each of these there are in a round is drawn below the number given.
+  frees: Int,
+  ticks: Int,
+  renewals: Int = 1,
+  releases: Int,
+  // Each call draws its arguments below these.
+  addresses: Int,
+  tags: Int,
+  history_limit: Int,
+  // The history limit is set in the first round, and again after every this many.
+  rounds_per_limit: Int,
+}
+
+fn draw(edit rng: random.Rng, bound: Int) -> u64 { u64(rng.below(bound)) }
+
+fn expect_same_under(work: Workload, seed: u64) {
+  var real = Quarantine.new(work.budget, work.min_age), rng = random.new(seed)
+  var model = Model { budget: work.budget, min_age: work.min_age }
+  for round in 0..work.rounds {
+    if round % work.rounds_per_limit == 0 {
+      limit = draw(edit rng, work.history_limit)
       expect real.set_history_limit(limit) == model.set_history_limit(limit)
     }
 
-    for _ in 0..rng.below(40) {
-      granule = Granule { address: u64(rng.below(600)), size: u64(rng.below(6)), tag }
-      free_in_both(edit real, edit model, granule, u64(rng.below(1 << 40)))
+    for _ in 0..rng.below(work.frees) {
+      granule = at(draw(edit rng, work.addresses), draw(edit rng, 6), draw(edit rng, work.tags))
+      free_in_both(edit real, edit model, granule, draw(edit rng, 1 << 40))
     }
 
-    Ticks.count += u64(rng.below(3))
-    for _ in 0..rng.below(40) { expect real.release() == model.release(Ticks.count) }
+    Ticks.count += draw(edit rng, work.ticks)
+    for _ in 0..rng.below(work.renewals) {
+      address = draw(edit rng, work.addresses)
+      renew_in_both(edit real, edit model, address)
+      expect_same_explanation(real, model, address, draw(edit rng, work.tags))
+    }
+
+    for _ in 0..rng.below(work.releases) { expect real.release() == model.release(Ticks.count) }
     expect_same(real, model)
+
+    // These also try addresses past the last granule, and a tag that none has.
+    for _ in 0..4 {
+      address = draw(edit rng, work.addresses + 6)
+      expect_same_explanation(real, model, address, draw(edit rng, work.tags + 1))
+    }
   }
+}
+
+// The queue and the history keep growing, shrinking and wrapping around.
+const bursts = Workload {
+  budget: 100,
+  min_age: 3,
+  rounds: 20,
+  frees: 40,
+  ticks: 3,
+  releases: 40,
+  addresses: 600,
+  tags: 20,
+  history_limit: 80,
+  rounds_per_limit: 3,
 }
 
 // A few bytes are freed over and over, with a few tags, so most addresses have several candidates.
-test "explanations of reused bytes and tags agree with the model" (seed: u64) {
-  var real = Quarantine.new(6, 1), model = Model { budget: 6, min_age: 1 }
-  var rng = random.new(seed)
-  for site in u64(1)..100 {
-    if site % 16 == 1 {
-      limit = u64(rng.below(12))
-      expect real.set_history_limit(limit) == model.set_history_limit(limit)
-    }
-
-    granule = Granule {
-      address: u64(rng.below(12)),
-      size: u64(rng.below(6)),
-      tag: u64(rng.below(3)),
-    }
-
-    free_in_both(edit real, edit model, granule, site)
-    Ticks.count += u64(rng.below(2))
-    for _ in 0..rng.below(3) { expect real.release() == model.release(Ticks.count) }
-    for _ in 0..4 {
-      expect_same_explanation(real, model, u64(rng.below(18)), u64(rng.below(4)))
-    }
-  }
+const reuse = Workload {
+  budget: 6,
+  min_age: 1,
+  rounds: 100,
+  frees: 3,
+  ticks: 2,
+  releases: 3,
+  addresses: 12,
+  tags: 3,
+  history_limit: 12,
+  rounds_per_limit: 16,
 }
 
 // The queue grows and wraps around, and granules are renewed at every place in it.
+const renewals = Workload {
+  budget: 20,
+  min_age: 3,
+  rounds: 40,
+  frees: 12,
+  ticks: 3,
+  renewals: 8,
+  releases: 16,
+  addresses: 200,
+  tags: 3,
+  history_limit: 17,
+  rounds_per_limit: 10,
+}
+
+test "bursts of frees and releases agree with the model" (seed: u64) {
+  expect_same_under(bursts, seed)
+}
+
+test "explanations of reused bytes and tags agree with the model" (seed: u64) {
+  expect_same_under(reuse, seed)
+}
+
 test "renewals among bursts of frees and releases agree with the model" (seed: u64) {
-  var real = Quarantine.new(20, 3), model = Model { budget: 20, min_age: 3 }
-  var rng = random.new(seed)
-  expect real.set_history_limit(8) == model.set_history_limit(8)
-  for site in u64(0)..40 {
-    for _ in 0..rng.below(12) {
-      granule = Granule { address: u64(rng.below(200)), size: u64(rng.below(6)), tag: site % 3 }
-      free_in_both(edit real, edit model, granule, site)
-    }
-
-    Ticks.count += u64(rng.below(3))
-    for _ in 0..rng.below(8) {
-      address = u64(rng.below(200))
-      renew_in_both(edit real, edit model, address)
-      expect_same_explanation(real, model, address, u64(rng.below(3)))
-    }
-
-    for _ in 0..rng.below(16) { expect real.release() == model.release(Ticks.count) }
-    expect_same(real, model)
-  }
+  expect_same_under(renewals, seed)
 }

@@ -253,7 +253,7 @@ Each tick reading is checked against that quarantine's last one. A lower one abo
 message that names `Ticks.now`.
 
 ## What's only tested
-The C programs in hosts/c/ test the built library with bursts of two million frees, a million at scattered
+The C programs in test/c/ test the built library with bursts of two million frees, a million at scattered
 addresses, budget changes, double frees, ticks that go backwards and threads that share a lock, all with
 `getentropy` failing. They also test that it leaves malloc alone when it's given other memory, that `release`
 needs no memory, and that its records fit in the memory given above, and don't leak or grow under a steady
@@ -274,6 +274,6 @@ That a renewal is quick and asks for no memory is only tested, by a million at s
 memory left. Tests call `explain` and `renew` from real fault handlers.
 
 test/release.sh runs the commands and the example above, and checks that quarantine.h lists every claim as
-proved, but for the one above. It also preloads the library as part of a program's malloc, on glibc, and
-checks that it imports nothing else that may allocate, or that a sandbox may forbid. test/refused.sh and
+proved, but for the one above. It also checks that the library
+imports nothing else that may allocate, or that a sandbox may forbid. test/refused.sh and
 test/refused_changes.sh make edits that break the rules, and check that each is refused.

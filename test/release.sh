@@ -1,57 +1,36 @@
 #!/bin/sh
 set -eu
-# Tests what a C user gets by following README.md. It runs in the package's folder.
+# Tests what a C user gets by following README.md: its examples, and a release's imports and header. It runs in
+# the package's folder.
 
-# This stands in for README.md's out/, which may hold a real release.
 out=dist/release
-rm -rf $out
-mkdir -p $out
+. test/readme.inc
 
-# Prints README.md's block in one language. If there's none, it fails.
-readme_block() {
-  sed -n "/^\`\`\`$1\$/,/^\`\`\`\$/p" README.md | grep -v '^```'
-}
+# ---- README.md's examples ----
 
-# These commands make the release, and run the demo.
-readme_block sh | sed -E "s#(^| )out#\\1$out#g" > $out/commands.sh
-sh -e $out/commands.sh > $out/commands.txt
-tail -n "$(wc -l < hosts/c/demo.expected)" $out/commands.txt | diff hosts/c/demo.expected -
+run_readme_commands
+tail -n "$(wc -l < test/c/demo.expected)" $out/commands.txt | diff test/c/demo.expected -
 
 readme_block c > $out/example.c
 readme_block text > $out/example.expected
-cc -O2 -Wall -Wextra -Werror -iquote $out $out/example.c $out/quarantine_rt.c $out/libquarantine.a \
-  -pthread -o $out/example
+compile $out/example.c example
 $out/example > $out/example.txt
 diff $out/example.expected $out/example.txt
 
-# The process's malloc is often a shared object. This makes one from a C file, by README.md's command.
-compile_shared() {
-  grep '^cc ' $out/commands.sh |
-    sed "s#hosts/c/demo.c#-Wall -Wextra -Werror -fPIC -shared $1#; s#/demo\$#/$2#" | sh -e
-}
+# ---- The imports ----
 
-# quarantine_use_allocator replaces the first four of these, as own_memory.c tests. The rest never
+# quarantine_use_allocator replaces the first four of these, as own_memory_tests.c checks. The rest never
 # allocate, and only a call that aborts uses abort or writev. Any other function that the library called
 # might come back into the allocator, or be one that a sandbox forbids.
 may_call='malloc|calloc|realloc|free|abort|memcpy|memmove|memset|writev|__stack_chk_fail'
 echo 'unsigned long quarantine_Ticks_now(unsigned long previous) { return previous; }' > $out/ticks.c
-compile_shared $out/ticks.c alone.so
+compile $out/ticks.c alone.so -fPIC -shared
 nm -Du $out/alone.so > $out/imports.txt
 if grep ' U ' $out/imports.txt | grep -Ev " U ($may_call)(@|\$)"; then
   echo 'That may allocate, or be forbidden.' && exit 1
 fi
 
-# The loader allocates for thread-local data once a program has loaded enough plugins that have some.
-compile_shared hosts/c/process_malloc.c malloc.so
-cc -fno-builtin hosts/c/load_plugins.c -o $out/load_plugins
-echo '__thread int state;' | cc -fPIC -shared -x c - -o $out/plugin.so
-for n in $(seq 50); do cp $out/plugin.so "$out/plugin_$n.so"; done
-LD_PRELOAD=$out/malloc.so $out/load_plugins $out/plugin_*.so 2> $out/plugins.txt || echo "exit $?" >> $out/plugins.txt
-echo 'a free was rejected' | diff - $out/plugins.txt
-
-# These tests misuse blocks on purpose, so the compiler mustn't know what malloc and free do.
-cc -fno-builtin hosts/c/process_malloc_tests.c -pthread -o $out/process_malloc_tests
-LD_PRELOAD=$out/malloc.so $out/process_malloc_tests
+# ---- The header ----
 
 # The header gives each claim's verdict, and mustn't doubt what README.md calls proved. Stet lists a
 # `claim every method` there as not proved, even when it is. The owner accepts that for this one alone,

@@ -1,5 +1,5 @@
-// Puts a quarantine in front of glibc's allocator, as a shared object for LD_PRELOAD. Unlike
-// own_memory.c, it also sees a malloc that the C library or the loader makes on the library's behalf.
+// A sample of a process's malloc, which puts a quarantine in front of glibc's allocator. It shows how to lock,
+// resize and fork. Compile it with -fPIC -shared, and name the shared object in LD_PRELOAD.
 #define _GNU_SOURCE
 #include <dlfcn.h>
 #include <errno.h>

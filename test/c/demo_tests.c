@@ -17,7 +17,7 @@ static void capture(const char *format, ...) {
 #undef printf
 #define printf capture
 #define main run_demo
-#include "demo.c"
+#include "../../hosts/c/demo.c"
 #undef main
 
 static void expect(bool is_true, const char *harm) {

@@ -1,5 +1,5 @@
 // Tests the allocator in process_malloc.c, since real ones will be copied from it. This is an ordinary
-// program, which test/release.sh runs with that one preloaded.
+// program, which test/samples.sh runs with that one preloaded.
 #define _GNU_SOURCE
 #include <errno.h>
 #include <fcntl.h>

@@ -1,6 +1,6 @@
 // Tests the memory that own_memory.c gives the library, since real allocators will copy it.
 #define main run_example
-#include "own_memory.c"
+#include "../../hosts/c/own_memory.c"
 #undef main
 
 #include <fcntl.h>

@@ -1,5 +1,5 @@
 // Gives the library just the memory that README.md says its records and its history take, which
-// test/hosts.sh passes in as BYTES_EACH, HISTORY_BYTES_EACH and HISTORY_SPARE_KIB. If it needs more, it aborts
+// test/library.sh passes in as BYTES_EACH, HISTORY_BYTES_EACH and HISTORY_SPARE_KIB. If it needs more, it aborts
 // with "Memory".
 #include <pthread.h>
 #include <stdlib.h>

@@ -3,6 +3,8 @@
 #include <stdio.h>
 #include <string.h>
 
+#include "expect.h"
+
 // This has the start of what the demo has printed since it was last cleared.
 static char printed[1000];
 
@@ -19,12 +21,6 @@ static void capture(const char *format, ...) {
 #define main run_demo
 #include "../../hosts/c/demo.c"
 #undef main
-
-static void expect(bool is_true, const char *harm) {
-  if (is_true) return;
-  fprintf(stderr, "demo_tests: %s\n", harm);
-  exit(1);
-}
 
 static void restart(uint64_t budget, uint64_t min_age) {
   quarantine_drop_Quarantine(&quarantine);
@@ -49,9 +45,9 @@ static void test_stale_free_after_the_tags_wrap_around(void) {
 
   printed[0] = 0;
   deallocate(stale);
-  expect(strstr(printed, "on the free list\n    first freed at line ") != NULL, printed);
+  EXPECT(strstr(printed, "on the free list\n    first freed at line ") != NULL, printed);
   Pointer first = allocate(), second = allocate();
-  expect(first.address != second.address, "two allocations share a granule");
+  EXPECT(first.address != second.address, "two allocations share a granule");
 }
 
 // A use and a free of the pointer are each caught, and followed by this line.
@@ -60,7 +56,7 @@ static void expect_report(Pointer pointer, const char *line) {
     printed[0] = 0;
     if (is_free) deallocate(pointer);
     else store(pointer, 'x');
-    expect(strncmp(printed, "  caught: ", 10) == 0 && strcmp(strchr(printed, '\n') + 5, line) == 0, printed);
+    EXPECT(strncmp(printed, "  caught: ", 10) == 0 && strcmp(strchr(printed, '\n') + 5, line) == 0, printed);
   }
 }
 
@@ -109,19 +105,19 @@ static void expect_each_granule_in_one_place(void) {
   int times_listed[GRANULE_COUNT] = {0};
   for (size_t i = 0; i < free_count; i++) times_listed[free_list[i]]++;
   for (size_t slot = 0; slot < GRANULE_COUNT; slot++) {
-    expect(is_live[slot] + is_in_quarantine(slot) + times_listed[slot] == 1, "a granule is lost or in two places");
+    EXPECT(is_live[slot] + is_in_quarantine(slot) + times_listed[slot] == 1, "a granule is lost or in two places");
   }
 }
 
 static Pointer plus(Pointer pointer, intptr_t offset) { return (Pointer){pointer.address + offset, pointer.tag}; }
 
 static void expect_printed(const char *text) {
-  expect(strcmp(printed, text) == 0, printed[0] ? printed : "nothing was reported");
+  EXPECT(strcmp(printed, text) == 0, printed[0] ? printed : "nothing was reported");
   printed[0] = 0;
 }
 
 static void expect_bytes_held(uint64_t bytes) {
-  expect(quarantine_Quarantine_bytes_held(&quarantine) == bytes, "the wrong bytes are held");
+  EXPECT(quarantine_Quarantine_bytes_held(&quarantine) == bytes, "the wrong bytes are held");
 }
 
 static void test_pointers_past_a_granules_start(void) {
@@ -131,7 +127,7 @@ static void test_pointers_past_a_granules_start(void) {
   ticks = 50;
   Pointer first = allocate(), second = allocate();
   store(plus(first, 8), 'x');
-  expect(memcmp(arena, (char[sizeof arena]){[8] = 'x'}, sizeof arena) == 0, "a store wrote the wrong byte");
+  EXPECT(memcmp(arena, (char[sizeof arena]){[8] = 'x'}, sizeof arena) == 0, "a store wrote the wrong byte");
 
   deallocate(plus(first, 8));
   expect_printed("  caught: free of granule 0 by a pointer that isn't to its start\n");
@@ -143,7 +139,7 @@ static void test_pointers_past_a_granules_start(void) {
     expect_printed("  caught: free of a pointer outside the arena\n");
   }
   expect_bytes_held(0);
-  expect(is_live[0] && is_live[1], "a bad free was accepted");
+  EXPECT(is_live[0] && is_live[1], "a bad free was accepted");
 
   deallocate_at(second, 501);
   deallocate_at(first, 500);
@@ -171,7 +167,7 @@ static void test_any_calls(unsigned seed) {
       uint8_t tag = choice % 2 ? tags[slot] : rand_r(&seed) % TAG_COUNT;
       bool should_be_held = is_in_quarantine(slot) || (is_live[slot] && tag == tags[slot]);
       deallocate((Pointer){(uintptr_t)arena[slot], tag});
-      expect(is_in_quarantine(slot) == should_be_held, "a bad free was accepted, or a good one wasn't");
+      EXPECT(is_in_quarantine(slot) == should_be_held, "a bad free was accepted, or a good one wasn't");
     }
     expect_each_granule_in_one_place();
   }
@@ -220,16 +216,16 @@ static void check_pointer(intptr_t at, uint8_t tag, bool is_free, char byte) {
 
   Pointer pointer = {(uintptr_t)arena + at, tag};
   try_pointer(pointer, is_free, byte);
-  expect(is_good ? printed[0] == 0 : strncmp(printed, "  caught: ", 10) == 0, "a pointer was misjudged");
+  EXPECT(is_good ? printed[0] == 0 : strncmp(printed, "  caught: ", 10) == 0, "a pointer was misjudged");
   if (is_inside && !owns_granule) {
     char report[sizeof printed];
     strcpy(report, printed);
     try_pointer(plus(pointer, -offset), is_free, byte);
-    expect(strcmp(report, printed) == 0, "a pointer didn't get the report of its granule's start");
+    EXPECT(strcmp(report, printed) == 0, "a pointer didn't get the report of its granule's start");
   }
 
   State actual = state();
-  expect(memcmp(&actual, &expected, sizeof actual) == 0, "a use or a free made the wrong change");
+  EXPECT(memcmp(&actual, &expected, sizeof actual) == 0, "a use or a free made the wrong change");
 }
 
 // Each pointer is to a granule's start, to any byte in or near the arena, or far from it.
@@ -253,12 +249,16 @@ static void test_any_pointers(unsigned seed) {
   }
 }
 
+static void with_many_seeds(void (*test)(unsigned seed)) {
+  for (unsigned seed = 0; seed < 100; seed++) test(seed);
+}
+
 int main(void) {
   start_allocator(0, 0);
-  for (unsigned seed = 0; seed < 100; seed++) test_any_calls(seed);
-  test_stale_free_after_the_tags_wrap_around();
-  test_reports();
-  test_pointers_past_a_granules_start();
-  for (unsigned seed = 0; seed < 100; seed++) test_any_pointers(seed);
+  RUN(with_many_seeds(test_any_calls));
+  RUN(test_stale_free_after_the_tags_wrap_around());
+  RUN(test_reports());
+  RUN(test_pointers_past_a_granules_start());
+  RUN(with_many_seeds(test_any_pointers));
   quarantine_drop_Quarantine(&quarantine);
 }

@@ -3,7 +3,6 @@
 #include <pthread.h>
 #include <setjmp.h>
 #include <signal.h>
-#include <stdio.h>
 #include <stdlib.h>
 #include <string.h>
 #include <sys/mman.h>
@@ -12,15 +11,8 @@
 #include <time.h>
 #include <unistd.h>
 
+#include "expect.h"
 #include "quarantine.h"
-
-#define EXPECT(condition)                                                     \
-  do {                                                                        \
-    if (!(condition)) {                                                       \
-      fprintf(stderr, "%s:%d: failed: %s\n", __FILE__, __LINE__, #condition); \
-      exit(1);                                                                \
-    }                                                                         \
-  } while (0)
 
 static quarantine_Quarantine quarantine;
 static uint64_t ticks;
@@ -418,26 +410,24 @@ static void test_threads_freeing_and_releasing(void) {
   EXPECT(release_count > 10 * ADDRESSES);
 }
 
-int main(void) {
-  void (*tests[])(void) = {
-    test_no_random_bytes,
-    test_large_bursts,
-    test_budget_changes,
-    test_double_free,
-    test_scattered_overlaps,
-    test_impossible_size,
-    test_largest_history,
-    test_explanation_in_a_fault_handler,
-    test_renewal_in_a_fault_handler,
-    test_ticks_going_backwards,
-    test_threads_freeing_the_same_granules,
-    test_threads_freeing_and_releasing,
-  };
+static void with_new_quarantine(void (*test)(void)) {
+  ticks = 0;
+  quarantine_Quarantine_new(BUDGET, MIN_AGE, &quarantine);
+  test();
+  quarantine_drop_Quarantine(&quarantine);
+}
 
-  for (size_t i = 0; i < sizeof tests / sizeof *tests; i++) {
-    ticks = 0;
-    quarantine_Quarantine_new(BUDGET, MIN_AGE, &quarantine);
-    tests[i]();
-    quarantine_drop_Quarantine(&quarantine);
-  }
+int main(void) {
+  RUN(with_new_quarantine(test_no_random_bytes));
+  RUN(with_new_quarantine(test_large_bursts));
+  RUN(with_new_quarantine(test_budget_changes));
+  RUN(with_new_quarantine(test_double_free));
+  RUN(with_new_quarantine(test_scattered_overlaps));
+  RUN(with_new_quarantine(test_impossible_size));
+  RUN(with_new_quarantine(test_largest_history));
+  RUN(with_new_quarantine(test_explanation_in_a_fault_handler));
+  RUN(with_new_quarantine(test_renewal_in_a_fault_handler));
+  RUN(with_new_quarantine(test_ticks_going_backwards));
+  RUN(with_new_quarantine(test_threads_freeing_the_same_granules));
+  RUN(with_new_quarantine(test_threads_freeing_and_releasing));
 }

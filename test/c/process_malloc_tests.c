@@ -15,13 +15,7 @@
 #include <sys/wait.h>
 #include <unistd.h>
 
-#define EXPECT(condition)                                                            \
-  do {                                                                               \
-    if (!(condition)) {                                                              \
-      dprintf(STDOUT_FILENO, "%s:%d: failed: %s\n", __FILE__, __LINE__, #condition); \
-      _exit(1);                                                                      \
-    }                                                                                \
-  } while (0)
+#include "expect.h"
 
 // Standard error goes into this pipe.
 static int reports[2];
@@ -366,37 +360,35 @@ static void test_forking_at_any_time(void) {
   expect_loops_to_go_on();
 }
 
-int main(void) {
-  void (*tests[])(void) = {
-    test_resizing_a_held_block,
-    test_moving_a_live_block,
-    test_shrinking_a_live_block,
-    test_resizing_to_nothing,
-    test_resizing_a_null_pointer,
-    test_resizing_a_block_that_is_due,
-    test_any_calls,
-    test_threads_giving_up_the_same_block,
-    test_growing_a_block_in_small_steps,
-    test_forking_beside_a_thread,
-    test_double_free_after_a_fork,
-    test_forking_at_any_time,
-  };
-
-  // Each test has its own process, in which nothing has been freed yet.
-  EXPECT(pipe2(reports, O_NONBLOCK) == 0 && dup2(reports[1], STDERR_FILENO) >= 0);
-  for (size_t i = 0; i < sizeof tests / sizeof *tests; i++) {
-    pid_t child = fork();
-    if (child == 0) {
-      setpgid(0, 0);
-      alarm(60);
-      tests[i]();
-      EXPECT(new_reports() == 0);
-      _exit(0);
-    }
-
-    // A test that fails may leave a child that hangs.
-    EXPECT(child > 0 && waitid(P_PID, child, &(siginfo_t){0}, WEXITED | WNOWAIT) == 0);
-    kill(-child, SIGKILL);
-    expect_normal_exit(child);
+// Nothing has been freed yet in a test's own process.
+static void in_own_process(void (*test)(void)) {
+  pid_t child = fork();
+  if (child == 0) {
+    setpgid(0, 0);
+    alarm(60);
+    test();
+    EXPECT(new_reports() == 0);
+    _exit(0);
   }
+
+  // A test that fails may leave a child that hangs.
+  EXPECT(child > 0 && waitid(P_PID, child, &(siginfo_t){0}, WEXITED | WNOWAIT) == 0);
+  kill(-child, SIGKILL);
+  expect_normal_exit(child);
+}
+
+int main(void) {
+  EXPECT(pipe2(reports, O_NONBLOCK) == 0 && dup2(reports[1], STDERR_FILENO) >= 0);
+  RUN(in_own_process(test_resizing_a_held_block));
+  RUN(in_own_process(test_moving_a_live_block));
+  RUN(in_own_process(test_shrinking_a_live_block));
+  RUN(in_own_process(test_resizing_to_nothing));
+  RUN(in_own_process(test_resizing_a_null_pointer));
+  RUN(in_own_process(test_resizing_a_block_that_is_due));
+  RUN(in_own_process(test_any_calls));
+  RUN(in_own_process(test_threads_giving_up_the_same_block));
+  RUN(in_own_process(test_growing_a_block_in_small_steps));
+  RUN(in_own_process(test_forking_beside_a_thread));
+  RUN(in_own_process(test_double_free_after_a_fork));
+  RUN(in_own_process(test_forking_at_any_time));
 }

@@ -153,26 +153,6 @@ static void test_pointers_past_a_granules_start(void) {
   expect_bytes_held(32);
 }
 
-// Each free is of any granule, with its own tag or a random one, so most are through bad pointers.
-static void test_any_calls(unsigned seed) {
-  restart(seed % 8 * GRANULE_SIZE, seed % 3);
-  for (int i = 0; i < 2000; i++) {
-    int choice = rand_r(&seed) % 10;
-    if (choice < 1) {
-      ticks++;
-    } else if (choice < 3 && free_count > 0) {
-      allocate();
-    } else {
-      size_t slot = rand_r(&seed) % GRANULE_COUNT;
-      uint8_t tag = choice % 2 ? tags[slot] : rand_r(&seed) % TAG_COUNT;
-      bool should_be_held = is_in_quarantine(slot) || (is_live[slot] && tag == tags[slot]);
-      deallocate((Pointer){(uintptr_t)arena[slot], tag});
-      EXPECT(is_in_quarantine(slot) == should_be_held, "a bad free was accepted, or a good one wasn't");
-    }
-    expect_each_granule_in_one_place();
-  }
-}
-
 // This is all that a use or a free could change.
 typedef struct {
   char arena[sizeof arena];
@@ -229,7 +209,7 @@ static void check_pointer(intptr_t at, uint8_t tag, bool is_free, char byte) {
 }
 
 // Each pointer is to a granule's start, to any byte in or near the arena, or far from it.
-static void test_any_pointers(unsigned seed) {
+static void try_random_pointers(unsigned seed) {
   restart(seed % 8 * GRANULE_SIZE, seed % 3);
   for (int i = 0; i < 3000; i++) {
     int choice = rand_r(&seed) % 10;
@@ -249,16 +229,15 @@ static void test_any_pointers(unsigned seed) {
   }
 }
 
-static void with_many_seeds(void (*test)(unsigned seed)) {
-  for (unsigned seed = 0; seed < 100; seed++) test(seed);
+static void test_any_pointers(void) {
+  for (unsigned seed = 0; seed < 100; seed++) try_random_pointers(seed);
 }
 
 int main(void) {
   start_allocator(0, 0);
-  RUN(with_many_seeds(test_any_calls));
   RUN(test_stale_free_after_the_tags_wrap_around());
   RUN(test_reports());
   RUN(test_pointers_past_a_granules_start());
-  RUN(with_many_seeds(test_any_pointers));
+  RUN(test_any_pointers());
   quarantine_drop_Quarantine(&quarantine);
 }

@@ -11,35 +11,18 @@
 #include <time.h>
 #include <unistd.h>
 
-#include "expect.h"
-#include "quarantine.h"
+#include "helpers.h"
 
-static quarantine_Quarantine quarantine;
-static uint64_t ticks;
-
-uint64_t quarantine_Ticks_now(uint64_t previous) {
-  (void)previous;
-  return ticks;
-}
-
-static quarantine_Granule nth_granule(uint64_t n) {
-  return (quarantine_Granule){.address = 0x7f0000000000 + n * 16, .size = 16, .tag = n % 16};
-}
-
-static bool is_same(quarantine_Granule a, quarantine_Granule b) {
-  return a.address == b.address && a.size == b.size && a.tag == b.tag;
-}
-
-static quarantine_NothingOrRejection hold(quarantine_Granule granule) {
+static quarantine_NothingOrRejection try_to_hold(quarantine_Granule granule) {
   return quarantine_Quarantine_hold(&quarantine, &granule);
 }
 
 static void hold_range(uint64_t from, uint64_t to) {
-  for (uint64_t n = from; n < to; n++) EXPECT(hold(nth_granule(n)).kind == quarantine_NothingOrRejection_ok);
+  for (uint64_t n = from; n < to; n++) hold(nth_granule(n));
 }
 
 static void expect_double_free(quarantine_Granule granule, quarantine_Granule first) {
-  quarantine_NothingOrRejection result = hold(granule);
+  quarantine_NothingOrRejection result = try_to_hold(granule);
   EXPECT(result.kind == quarantine_NothingOrRejection_failed);
   EXPECT(result.failed.kind == quarantine_Rejection_double_free);
   EXPECT(is_same(result.failed.double_free, first));
@@ -47,10 +30,7 @@ static void expect_double_free(quarantine_Granule granule, quarantine_Granule fi
 
 // Expects exactly these granules to be due, in order.
 static void expect_released(uint64_t from, uint64_t to) {
-  for (uint64_t n = from; n < to; n++) {
-    quarantine_GranuleOrNone released = quarantine_Quarantine_release(&quarantine);
-    EXPECT(released.is_some && is_same(released.value, nth_granule(n)));
-  }
+  for (uint64_t n = from; n < to; n++) EXPECT(gives(quarantine_Quarantine_release(&quarantine), nth_granule(n)));
   EXPECT(!quarantine_Quarantine_release(&quarantine).is_some);
 }
 
@@ -105,20 +85,14 @@ static void test_double_free(void) {
   // Its own bytes can be freed again, but not those of the granules after it.
   expect_double_free(again, nth_granule(1));
   again.size = 16;
-  EXPECT(hold(again).kind == quarantine_NothingOrRejection_ok);
-}
-
-// This takes each n to a different multiple of 64, in no order. The first is at address 0.
-static quarantine_Granule scattered_granule(uint64_t n) {
-  uint64_t slot = n * 0x9e3779b97f4a7c15 % (1ull << 58);
-  return (quarantine_Granule){.address = (slot ^ slot >> 29) * 64, .size = 32, .tag = n};
+  hold(again);
 }
 
 // This takes a few seconds. If a free looked at every held granule, it would take many minutes.
 static void test_scattered_overlaps(void) {
   enum { COUNT = 1000000 };
   alarm(60);
-  for (uint64_t n = 0; n < COUNT; n++) EXPECT(hold(scattered_granule(n)).kind == quarantine_NothingOrRejection_ok);
+  for (uint64_t n = 0; n < COUNT; n++) hold(scattered_granule(n));
 
   ticks = 10;
   quarantine_Quarantine_set_budget(&quarantine, 0);
@@ -126,22 +100,17 @@ static void test_scattered_overlaps(void) {
     quarantine_Granule held = scattered_granule(n);
     expect_double_free((quarantine_Granule){.address = held.address + 31, .size = 2, .tag = 0}, held);
     if (n > 0) expect_double_free((quarantine_Granule){.address = held.address - 1, .size = 2, .tag = 0}, held);
-    quarantine_GranuleOrNone released = quarantine_Quarantine_release(&quarantine);
-    EXPECT(released.is_some && is_same(released.value, held));
+    EXPECT(gives(quarantine_Quarantine_release(&quarantine), held));
   }
   EXPECT(bytes_held() == 0);
   alarm(0);
 }
 
 static void test_impossible_size(void) {
-  quarantine_NothingOrRejection result = hold((quarantine_Granule){.address = 16, .size = UINT64_MAX, .tag = 0});
+  quarantine_NothingOrRejection result = try_to_hold((quarantine_Granule){.address = 16, .size = UINT64_MAX, .tag = 0});
   EXPECT(result.kind == quarantine_NothingOrRejection_failed);
   EXPECT(result.failed.kind == quarantine_Rejection_impossible_size);
   EXPECT(quarantine_Quarantine_count(&quarantine) == 0);
-}
-
-static void hold_with_site(quarantine_Granule granule, uint64_t site) {
-  EXPECT(quarantine_Quarantine_hold_with_site(&quarantine, &granule, site).kind == quarantine_NothingOrRejection_ok);
 }
 
 static quarantine_Explanation explain(uint64_t address, uint64_t tag) {
@@ -155,20 +124,20 @@ static double processor_seconds(void) { return (double)clock() / CLOCKS_PER_SEC;
 
 static void test_largest_history(void) {
   alarm(60);
-  quarantine_drop_Quarantine(&quarantine);
-  quarantine_Quarantine_new(16000000, 0, &quarantine);
-  EXPECT(quarantine_Quarantine_set_history_limit(&quarantine, 1048576));
+  finish();
+  start(16000000, 0);
+  set_limit(1048576, 0);
   for (uint64_t n = 0; n < 2000000; n++) hold_with_site((quarantine_Granule){.address = n * 16, .size = 16, .tag = 1}, n);
   for (int n = 0; n < 1000000; n++) EXPECT(quarantine_Quarantine_release(&quarantine).is_some);
   EXPECT(!quarantine_Quarantine_release(&quarantine).is_some);
 
-  double start = processor_seconds();
+  double started = processor_seconds();
   for (int i = 0; i < 50; i++) {
     quarantine_Explanation released = explain(15999999, 1), held = explain(16000000, 1);
     EXPECT(released.released_at.is_some && released.site == 999999 && released.offset == 15);
     EXPECT(!held.released_at.is_some && held.site == 1000000 && held.offset == 0);
   }
-  EXPECT(processor_seconds() - start < 3);
+  EXPECT(processor_seconds() - started < 3);
 
   // The history fills and wraps around. If these calls went through it, they would take hours.
   for (uint64_t n = 2000000; n < 4000000; n++) {
@@ -181,7 +150,7 @@ static void test_largest_history(void) {
   EXPECT(!quarantine_Quarantine_explain(&quarantine, earliest * 16 - 1, 1).is_some);
 
   // So would these, if each looked at every held granule.
-  EXPECT(quarantine_Quarantine_set_history_limit(&quarantine, 1));
+  set_limit(1, 1);
   for (uint64_t n = 2999999; n < 4000000; n++) EXPECT(explain(n * 16 + n % 16, 1).site == n);
   alarm(0);
 }
@@ -197,7 +166,8 @@ static void explain_fault(int signal, siginfo_t *info, void *context) {
 
 static void test_explanation_in_a_fault_handler(void) {
   char *page = mmap(NULL, 4096, PROT_NONE, MAP_PRIVATE | MAP_ANONYMOUS, -1, 0);
-  EXPECT(page != MAP_FAILED && quarantine_Quarantine_set_history_limit(&quarantine, 4));
+  EXPECT(page != MAP_FAILED);
+  set_limit(4, 0);
   quarantine_Granule granule = {.address = (uintptr_t)page, .size = 4096, .tag = 3};
   ticks = 5;
   hold_with_site(granule, UINT64_MAX);
@@ -283,20 +253,18 @@ int __wrap_getentropy(void *buffer, size_t size) {
 }
 
 static void test_no_random_bytes(void) {
-  quarantine_drop_Quarantine(&quarantine);
-  quarantine_Quarantine_new(0, 0, &quarantine);
+  finish();
+  start(0, 0);
   quarantine_Granule granules[1000];
   for (int n = 0; n < 1000; n++) {
     granules[n] = (quarantine_Granule){.address = 0x1000 + n * 16, .size = 16, .tag = 1};
-    EXPECT(hold(granules[n]).kind == quarantine_NothingOrRejection_ok);
+    hold(granules[n]);
   }
 
   expect_double_free(granules[0], granules[0]);
   for (int n = 0; n < 1000; n++) {
-    quarantine_GranuleOrNone found = quarantine_Quarantine_find(&quarantine, granules[n].address);
-    EXPECT(found.is_some && is_same(found.value, granules[n]));
-    quarantine_GranuleOrNone released = quarantine_Quarantine_release(&quarantine);
-    EXPECT(released.is_some && is_same(released.value, granules[n]));
+    EXPECT(gives(quarantine_Quarantine_find(&quarantine, granules[n].address), granules[n]));
+    EXPECT(gives(quarantine_Quarantine_release(&quarantine), granules[n]));
   }
   EXPECT(!quarantine_Quarantine_release(&quarantine).is_some);
 }
@@ -320,7 +288,7 @@ static void *free_every_granule(void *unused) {
   pthread_barrier_wait(&starting_line);
   for (uint64_t n = 0; n < CONTESTED; n++) {
     pthread_mutex_lock(&lock);
-    times_accepted[n] += hold(nth_granule(n)).kind == quarantine_NothingOrRejection_ok;
+    times_accepted[n] += try_to_hold(nth_granule(n)).kind == quarantine_NothingOrRejection_ok;
     pthread_mutex_unlock(&lock);
   }
   return unused;
@@ -345,7 +313,7 @@ static bool is_held[ADDRESSES];
 static void free_and_check(uint64_t n) {
   quarantine_Granule granule = nth_granule(n);
   granule.tag = ~free_count;  // This tells the frees of one address apart, and uses all 64 bits.
-  EXPECT((hold(granule).kind == quarantine_NothingOrRejection_ok) == !is_held[n]);
+  EXPECT((try_to_hold(granule).kind == quarantine_NothingOrRejection_ok) == !is_held[n]);
   if (is_held[n]) return;
   is_held[n] = true;
   frees[free_count].granule = granule;
@@ -405,16 +373,15 @@ static void *make_mixed_calls(void *first_seed) {
 
 static void test_threads_freeing_and_releasing(void) {
   budget = BUDGET;
-  EXPECT(quarantine_Quarantine_set_history_limit(&quarantine, HISTORY_LIMIT));
+  set_limit(HISTORY_LIMIT, 0);
   run_threads(make_mixed_calls);
   EXPECT(release_count > 10 * ADDRESSES);
 }
 
 static void with_new_quarantine(void (*test)(void)) {
-  ticks = 0;
-  quarantine_Quarantine_new(BUDGET, MIN_AGE, &quarantine);
+  start(BUDGET, MIN_AGE);
   test();
-  quarantine_drop_Quarantine(&quarantine);
+  finish();
 }
 
 int main(void) {

@@ -16,8 +16,12 @@ run() {
 
 run library_tests -Wl,--wrap=getentropy
 
+# The memory figures come from README.md's own text.
 bytes_each() { sed -n "s/^$1.* \([0-9]*\) bytes for each .*/\1/p" README.md; }
 
-run record_size -DBYTES_EACH="$(bytes_each 'The records take')" \
-  -DHISTORY_BYTES_EACH="$(bytes_each 'The history takes')" \
-  -DHISTORY_SPARE_KIB="$(sed -n 's/^The history takes.* up to \([0-9]*\) KiB more.*/\1/p' README.md)"
+figures="-DBYTES_EACH=$(bytes_each 'The records take')
+  -DHISTORY_BYTES_EACH=$(bytes_each 'The history takes')
+  -DHISTORY_SPARE_KIB=$(sed -n 's/^The history takes.* up to \([0-9]*\) KiB more.*/\1/p' README.md)"
+
+run memory_size_tests $figures
+run no_memory_tests $figures

@@ -122,6 +122,19 @@ static quarantine_Explanation explain(uint64_t address, uint64_t tag) {
 // This leaves out the time that other programs take.
 static double processor_seconds(void) { return (double)clock() / CLOCKS_PER_SEC; }
 
+static void test_speed_of_renewals(void) {
+  enum { COUNT = 1000000 };
+  alarm(60);
+  for (uint64_t n = 0; n < COUNT; n++) hold(scattered_granule(n));
+
+  double started = processor_seconds();
+  for (uint64_t n = 0; n < COUNT; n++) {
+    EXPECT(quarantine_Quarantine_renew(&quarantine, last_byte(scattered_granule(n))).is_some);
+  }
+  EXPECT(processor_seconds() - started < 5);
+  alarm(0);
+}
+
 static void test_largest_history(void) {
   alarm(60);
   finish();
@@ -391,6 +404,7 @@ int main(void) {
   RUN(with_new_quarantine(test_double_free));
   RUN(with_new_quarantine(test_scattered_overlaps));
   RUN(with_new_quarantine(test_impossible_size));
+  RUN(with_new_quarantine(test_speed_of_renewals));
   RUN(with_new_quarantine(test_largest_history));
   RUN(with_new_quarantine(test_explanation_in_a_fault_handler));
   RUN(with_new_quarantine(test_renewal_in_a_fault_handler));

@@ -17,12 +17,7 @@ $out/demo_tests
 
 # ---- own_memory.c ----
 
-without_malloc=-Wl,--wrap=malloc,--wrap=calloc,--wrap=realloc,--wrap=free
-
-compile hosts/c/own_memory.c own_memory $without_malloc
-$out/own_memory
-
-compile test/c/own_memory_tests.c own_memory_tests $without_malloc
+compile test/c/own_memory_tests.c own_memory_tests -Wl,--wrap=malloc,--wrap=calloc,--wrap=realloc,--wrap=free
 $out/own_memory_tests
 
 # ---- process_malloc.c ----

@@ -1,25 +1,13 @@
-// An allocator that is the process's malloc mustn't be called back from inside its own free. This
-// gives the library pages of its own for its records, and checks that it then leaves malloc alone.
-// It's linked with --wrap for malloc, calloc, realloc and free.
+// A sample of memory for the library's records, which comes straight from the system. An allocator that is the
+// process's malloc mustn't be called back from inside its own free, so it needs something like this. Copy this
+// into yours, and call quarantine_use_allocator(&own_memory) before you make a quarantine.
 #define _GNU_SOURCE
 #include <pthread.h>
-#include <stdio.h>
-#include <stdlib.h>
 #include <string.h>
 #include <sys/mman.h>
 #include <unistd.h>
 
 #include "quarantine.h"
-
-static void fail(const char *why) {
-  fprintf(stderr, "own_memory: %s\n", why);
-  exit(1);
-}
-
-void __wrap_malloc(void) { fail("malloc was called"); }
-void __wrap_calloc(void) { fail("calloc was called"); }
-void __wrap_realloc(void) { fail("realloc was called"); }
-void __wrap_free(void) { fail("free was called"); }
 
 // The library asks for many small blocks, and Linux only allows a process 65,530 mappings by default. So small
 // blocks of one size share a mapping, called a slab. The library only has a few larger ones.
@@ -35,7 +23,7 @@ typedef struct Slab {
 // This comes before each block, and keeps the block aligned as malloc's are.
 typedef union {
   struct {
-    size_t mapped_size;
+    size_t whole_size;  // This includes the header, and is a whole number of pages.
     Slab *slab;  // It's NULL for a block that has its own mapping.
   };
   max_align_t alignment;
@@ -45,9 +33,6 @@ typedef union {
 // that waits for those.
 static Slab *slabs;
 static pthread_mutex_t slabs_lock = PTHREAD_MUTEX_INITIALIZER;
-
-// This counts the blocks' pages, and not the slabs' free places.
-static _Atomic size_t mapped_bytes;
 
 static void *map_pages(size_t size) {
   void *start = mmap(NULL, size, PROT_READ | PROT_WRITE, MAP_PRIVATE | MAP_ANONYMOUS, -1, 0);
@@ -84,20 +69,20 @@ static void give_back_place(Header *header) {
   munmap(slab, SLAB_PLACES * slab->place_size);
 }
 
-static size_t mapped_size_for(size_t size) {
+static size_t whole_size_for(size_t size) {
   size_t page = getpagesize();
   return (sizeof(Header) + size + page - 1) / page * page;
 }
 
-static void *finish_block(Header *header, size_t mapped_size) {
+static void *finish_block(Header *header, size_t whole_size) {
   if (header == NULL) return NULL;
-  mapped_bytes += mapped_size - header->mapped_size;  // A new mapping or a free place is all zeros.
-  header->mapped_size = mapped_size;
+  header->whole_size = whole_size;
   return header + 1;
 }
 
-static void *map_block(size_t size) {
-  size = mapped_size_for(size);
+// The block is all zeros, as a new mapping and a free place both are.
+static void *allocate_block(size_t size) {
+  size = whole_size_for(size);
   if (size > LARGEST_SMALL_BLOCK) return finish_block(map_pages(size), size);
 
   pthread_mutex_lock(&slabs_lock);
@@ -106,12 +91,11 @@ static void *map_block(size_t size) {
   return finish_block(header, size);
 }
 
-static void unmap_block(void *block) {
+static void release_block(void *block) {
   if (block == NULL) return;
   Header *header = (Header *)block - 1;
-  mapped_bytes -= header->mapped_size;
   if (header->slab == NULL) {
-    munmap(header, header->mapped_size);
+    munmap(header, header->whole_size);
     return;
   }
 
@@ -121,47 +105,21 @@ static void unmap_block(void *block) {
 }
 
 static void *resize_block(void *block, size_t size) {
-  if (block == NULL) return map_block(size);
+  if (block == NULL) return allocate_block(size);
   Header *header = (Header *)block - 1;
-  size_t old_size = header->mapped_size, new_size = mapped_size_for(size);
+  size_t old_size = header->whole_size, new_size = whole_size_for(size);
   if (new_size == old_size) return block;
   if (header->slab == NULL && new_size > LARGEST_SMALL_BLOCK) {
     header = mremap(header, old_size, new_size, MREMAP_MAYMOVE);
     return header == MAP_FAILED ? NULL : finish_block(header, new_size);
   }
 
-  void *moved = map_block(size);
+  void *moved = allocate_block(size);
   if (moved == NULL) return NULL;
   memcpy(moved, block, (new_size < old_size ? new_size : old_size) - sizeof(Header));
-  unmap_block(block);
+  release_block(block);
   return moved;
 }
 
-static const quarantine_Allocator pages = {
-  .allocate = map_block, .allocate_zeros = map_block, .resize = resize_block, .release = unmap_block};
-
-uint64_t quarantine_Ticks_now(uint64_t previous) { return previous + 1; }
-
-int main(void) {
-  enum { HELD = 10000 };
-  quarantine_use_allocator(&pages);
-  quarantine_Quarantine quarantine;
-  quarantine_Quarantine_new(HELD * 16, 10, &quarantine);
-  quarantine_Quarantine_set_history_limit(&quarantine, HELD);
-
-  size_t bytes_when_full = 0;
-  for (uint64_t n = 0; n < 100 * HELD; n++) {
-    quarantine_Granule granule = {.address = n * 16, .size = 16, .tag = 1};
-    if (quarantine_Quarantine_hold(&quarantine, &granule).kind != quarantine_NothingOrRejection_ok) {
-      fail("a free was rejected");
-    }
-    while (quarantine_Quarantine_release(&quarantine).is_some) continue;
-    if (n == 2 * HELD) bytes_when_full = mapped_bytes;
-  }
-
-  if (bytes_when_full == 0) fail("the pages weren't used");
-  if (mapped_bytes != bytes_when_full) fail("the records grew under a steady load");
-  quarantine_drop_Quarantine(&quarantine);
-  if (mapped_bytes != 0) fail("the records were leaked");
-  return 0;
-}
+const quarantine_Allocator own_memory = {
+  .allocate = allocate_block, .allocate_zeros = allocate_block, .resize = resize_block, .release = release_block};

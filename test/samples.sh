@@ -22,6 +22,10 @@ $out/own_memory_tests
 
 # ---- process_malloc.c ----
 
+# The tests aim at the edges of the sample's limits, so the two files have to agree on them.
+grep '^enum { BUDGET' hosts/c/process_malloc.c > $out/limits.txt
+grep '^enum { BUDGET' test/c/process_malloc_tests.c | diff $out/limits.txt -
+
 compile hosts/c/process_malloc.c malloc.so -fPIC -shared
 
 # These programs misuse blocks on purpose, so the compiler mustn't know what malloc and free do.

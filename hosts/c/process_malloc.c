@@ -18,6 +18,9 @@ void _IO_list_lock(void);
 void _IO_list_unlock(void);
 void _IO_list_resetlock(void);
 
+// The budget is in bytes, and the minimum age in ticks.
+enum { BUDGET = 4096, MIN_AGE = 10 };
+
 static void *allocate_zeros(size_t size) { return __libc_calloc(1, size); }
 
 static const quarantine_Allocator glibc = {
@@ -28,6 +31,7 @@ static pthread_mutex_t lock = PTHREAD_ERRORCHECK_MUTEX_INITIALIZER_NP;
 static quarantine_Quarantine quarantine;
 static bool is_started;
 
+// Each reading takes one tick. A real allocator might read a clock.
 uint64_t quarantine_Ticks_now(uint64_t previous) { return previous + 1; }
 
 // stdio might allocate.
@@ -46,7 +50,7 @@ static void enter(void) {
   if (is_started) return;
   is_started = true;
   quarantine_use_allocator(&glibc);
-  quarantine_Quarantine_new(4096, 10, &quarantine);
+  quarantine_Quarantine_new(BUDGET, MIN_AGE, &quarantine);
 }
 
 static void leave(void) { pthread_mutex_unlock(&lock); }

@@ -101,7 +101,7 @@ static void test_resizing_to_nothing(void) {
 
 static void test_resizing_a_null_pointer(void) { EXPECT(malloc_usable_size(realloc(NULL, 100)) >= 100); }
 
-// These are process_malloc.c's limits.
+// These are the limits that process_malloc.c should have. test/samples.sh checks that it names the same ones.
 enum { BUDGET = 4096, MIN_AGE = 10 };
 
 // Each allocation takes a tick, so the last of these blocks would be released by the next one.

@@ -275,5 +275,5 @@ memory left. Tests call `explain` and `renew` from real fault handlers.
 
 test/release.sh runs the commands and the example above, and checks that quarantine.h lists every claim as
 proved, but for the one above. It also checks that the library
-imports nothing else that may allocate, or that a sandbox may forbid. test/refused.sh and
-test/refused_changes.sh make edits that break the rules, and check that each is refused.
+imports nothing else that may allocate, or that a sandbox may forbid. test/refused_new_functions.sh and
+test/refused_changed_functions.sh make edits that break the rules, and check that each is refused.

@@ -1,4 +1,4 @@
-# The helpers of refused.sh and refused_changes.sh, which break a rule in a copy of the library.
+# The helpers of the two refused_*.sh scripts, which break a rule in a copy of the library.
 
 package=$PWD
 copy=$(mktemp -d)

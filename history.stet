@@ -3,7 +3,7 @@
 import ./quarantine { Free, Granule, max_history_limit }
 
 // A granule's free, and the tick that its release read.
-pub data Release { free: Free, tick: u64 }
+pub data Release { free: Free, released_at: u64 }
 
 pub type HistoryLimit = Int where 0 <= it <= max_history_limit
 
@@ -14,8 +14,8 @@ type Offset = Int where 0 <= it < block_size
 
 // This fills the places that haven't been used yet.
 const blank = Release {
-  free: Free { granule: Granule { address: 0, size: 0, tag: 0 }, site: 0, tick: 0 },
-  tick: 0,
+  free: Free { granule: Granule { address: 0, size: 0, tag: 0 }, site: 0, freed_at: 0 },
+  released_at: 0,
 }
 
 // The blocks form a ring, in which the releases follow on from the earliest.

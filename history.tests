@@ -1,6 +1,6 @@
 import random
 
-fn nth_release(n: Int) -> Release { Release { ..blank, tick: u64(n) } }
+fn nth_release(n: Int) -> Release { Release { ..blank, released_at: u64(n) } }
 
 // The limits and the bursts are often a whole number of blocks, or a place or two either side.
 fn draw_count(edit rng: random.Rng) -> HistoryLimit {

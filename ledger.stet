@@ -41,7 +41,7 @@ pub spec fn is_best(releases: [Release], chosen: Release, address: u64, tag: u64
 }
 
 // A dangling pointer to this address was seen at this tick, while a held granule covered it.
-pub data Renewal { address: u64, tick: u64 }
+pub data Renewal { address: u64, renewed_at: u64 }
 
 // It's unique so that no code can keep an earlier ledger, or a blank one, and put that back.
 pub unique type Ledger {
@@ -65,8 +65,8 @@ pub unique type Ledger {
   claim @aged_from.size == @held.size
   // No granule's age counts from before a renewal of one of its bytes.
   claim every renewal in @renewals {
-    renewal.tick <= @now and every i, free in @held {
-      if covers(free.granule, renewal.address) { renewal.tick <= @aged_from[i] }
+    renewal.renewed_at <= @now and every i, free in @held {
+      if covers(free.granule, renewal.address) { renewal.renewed_at <= @aged_from[i] }
     }
   }
   // No byte belongs to two held granules, or two allocations would come to share it.
@@ -118,7 +118,7 @@ pub fn Ledger.note_free(edit self, granule: Granule, site: u64) {
   proved require every earlier in @held { not share_a_byte(earlier.granule, granule) }
   proved require granule.address + granule.size <= 1 << 64
 
-  @held = proof_only(@held + [Free { granule, site, tick: @now }])
+  @held = proof_only(@held + [Free { granule, site, freed_at: @now }])
   @aged_from = proof_only(@aged_from + [@now])
 }
 
@@ -126,7 +126,7 @@ pub fn Ledger.note_free(edit self, granule: Granule, site: u64) {
 pub fn Ledger.note_renewal(edit self, index: Int, address: u64) {
   proved require 0 <= index < @held.size and covers(@held[index].granule, address)
 
-  @renewals = proof_only(@renewals + [Renewal { address, tick: @now }])
+  @renewals = proof_only(@renewals + [Renewal { address, renewed_at: @now }])
   @aged_from = proof_only(@aged_from[..index] + [@now] + @aged_from[index + 1..])
 }
 
@@ -137,15 +137,15 @@ pub fn Ledger.note_release(edit self, granule: Granule) {
   // A dangling pointer keeps its protection while there's room for the granule, and while it's
   // young.
   proved require @bytes() > @budget
-  proved require @held[0].tick + @min_age <= @now
+  proved require @held[0].freed_at + @min_age <= @now
   proved require @aged_from[0] + @min_age <= @now
 
   // No byte goes back into use within the minimum age of any time that it was renewed.
   proved require every renewal in @renewals {
-    if covers(granule, renewal.address) { renewal.tick + @min_age <= @now }
+    if covers(granule, renewal.address) { renewal.renewed_at + @min_age <= @now }
   }
 
-  @released = proof_only(@released + [Release { free: @held[0], tick: @now }])
+  @released = proof_only(@released + [Release { free: @held[0], released_at: @now }])
   @remembered_count = proof_only(min(@remembered_count + 1, @history_limit))
   @held = proof_only(@held[1..])
   @aged_from = proof_only(@aged_from[1..])

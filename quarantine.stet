@@ -41,7 +41,7 @@ pub port Ticks {
 pub data Granule { address: u64, size: u64, tag: u64 }
 
 // A free that was accepted, with the site that it carried and the tick that it read.
-pub data Free { granule: Granule, site: u64, tick: u64 }
+pub data Free { granule: Granule, site: u64, freed_at: u64 }
 
 pub type Rejection =
   // It covers a byte of a held granule. This is the lowest such granule, as it was first freed.
@@ -63,7 +63,9 @@ pub data Explanation {
   matches: Int,
 }
 
-spec fn Explanation.free(self) -> Free { Free { granule: @granule, site: @site, tick: @freed_at } }
+spec fn Explanation.free(self) -> Free {
+  Free { granule: @granule, site: @site, freed_at: @freed_at }
+}
 
 // The most bytes that can be held, which is C's PTRDIFF_MAX.
 export const max_bytes: u64 = (1 << 63) - 1
@@ -101,7 +103,7 @@ pub type Quarantine {
   claim @queue.size == @ledger.held.size
   claim every i, free in @ledger.held {
     aged_from = @ledger.aged_from[i]
-    @queue[i] == Arrival { address: free.granule.address, freed_at: free.tick, aged_from }
+    @queue[i] == Arrival { address: free.granule.address, freed_at: free.freed_at, aged_from }
       and @granules.has(Entry {
         granule: free.granule,
         site: free.site,
@@ -202,8 +204,8 @@ export fn Quarantine.explain(self, address: u64, tag: u64) -> Explanation? uses 
   // It's a real free, with its own release, and no later one is better. Each held granule was freed
   // after all the remembered ones.
   claim if result is some(found) {
-    if found.released_at is some(tick) {
-      is_best(remembered, Release { free: found.free(), tick }, address, tag)
+    if found.released_at is some(released_at) {
+      is_best(remembered, Release { free: found.free(), released_at }, address, tag)
         and every free in held { not is_better(free, found.free(), address, tag) }
     } else {
       held.has(found.free())
@@ -233,21 +235,21 @@ export fn Quarantine.explain(self, address: u64, tag: u64) -> Explanation? uses 
       covers(found.granule, address)
         and found.granule.address + found.offset == address
         and (found.granule.tag == tag) == (found.matches > 0)
-        and found.released_at is some(tick)
-        and is_best(remembered[..i], Release { free: found.free(), tick }, address, tag)
+        and found.released_at is some(released_at)
+        and is_best(remembered[..i], Release { free: found.free(), released_at }, address, tag)
     }
 
     // There's always one. A plain index would keep a guard, and quarantine.h would then warn that
     // this call may stop.
     if @history.get(i) is some(release) {
-      consider(edit best, release.free, release.tick, address, tag)
+      consider(edit best, release.free, release.released_at, address, tag)
     }
   }
 
   // A held granule is always in the queue. As above, `get` is only to avoid a guard.
   if @lowest_overlap(Granule { address, size: 1, tag }) is some(entry)
       and @queue.get(place(entry, @first_serial)) is some(arrival) {
-    free = Free { granule: entry.granule, site: entry.site, tick: arrival.freed_at }
+    free = Free { granule: entry.granule, site: entry.site, freed_at: arrival.freed_at }
     consider(edit best, free, none, address, tag)
   }
 
@@ -265,7 +267,14 @@ fn consider(edit best: Explanation?, free: Free, released_at: u64?, address: u64
   if granule.tag != tag and matches > 0 { return }
 
   offset = address - granule.address
-  best = Explanation { granule, offset, site: free.site, freed_at: free.tick, released_at, matches }
+  best = Explanation {
+    granule,
+    offset,
+    site: free.site,
+    freed_at: free.freed_at,
+    released_at,
+    matches,
+  }
 }
 
 // Changes the budget. This releases nothing by itself, and a lower budget doesn't shorten the
@@ -325,7 +334,7 @@ export fn Quarantine.hold(edit self, granule: Granule) fails Rejection uses Tick
       and @queue.items()
         == old @queue.items()
           + [Arrival { address: granule.address, freed_at: now, aged_from: now }]
-      and @ledger.held == old @ledger.held + [Free { granule, site: 0, tick: now }]
+      and @ledger.held == old @ledger.held + [Free { granule, site: 0, freed_at: now }]
   }
 
   claim every other: u64 {
@@ -368,7 +377,7 @@ export fn Quarantine.hold_with_site(edit self, granule: Granule, site: u64) fail
       and @queue.items()
         == old @queue.items()
           + [Arrival { address: granule.address, freed_at: now, aged_from: now }]
-      and @ledger.held == old @ledger.held + [Free { granule, site, tick: now }]
+      and @ledger.held == old @ledger.held + [Free { granule, site, freed_at: now }]
   }
 
   claim every other: u64 {
@@ -405,7 +414,7 @@ export fn Quarantine.renew(edit self, address: u64) -> Granule? uses Ticks {
       and covers(granule, address)
       and last Ticks.now returned now
       and @last_reading == now
-      and @ledger.renewals == old @ledger.renewals + [Renewal { address, tick: now }]
+      and @ledger.renewals == old @ledger.renewals + [Renewal { address, renewed_at: now }]
   } else {
     identical(self, old self) and Ticks.now never called
   }
@@ -464,7 +473,8 @@ export fn Quarantine.release(edit self) -> Granule? uses Ticks {
   // It's remembered with its free and that time, in place of the earliest if the history is full.
   claim if result is not none {
     @ledger.released
-        == old @ledger.released + [Release { free: old @ledger.held[0], tick: @last_reading }]
+        == old @ledger.released
+          + [Release { free: old @ledger.held[0], released_at: @last_reading }]
       and @remembered_count() == min((old self).remembered_count() + 1, @history.limit)
   } else {
     identical(@history, old @history)
@@ -493,9 +503,9 @@ export fn Quarantine.release(edit self) -> Granule? uses Ticks {
   }
 
   entry = @granules.remove(oldest.address)
-  free = Free { granule: entry.granule, site: entry.site, tick: oldest.freed_at }
+  free = Free { granule: entry.granule, site: entry.site, freed_at: oldest.freed_at }
   @total -= free.granule.size
-  @history.add(Release { free, tick: now })
+  @history.add(Release { free, released_at: now })
   @ledger.note_release(free.granule)
   free.granule
 }

@@ -20,12 +20,12 @@ change "Letting a granule run past the last address" '/granule.extent() - 1 >/d
 unproved "granule.address + granule.size <= 1 << 64"
 
 change "Losing a free's site" 's/@take_in(granule, site)/@take_in(granule, site % 1024)/'
-unproved "Free { granule, site, tick: now }"
+unproved "Free { granule, site, freed_at: now }"
 
 change "Explaining by a later free that has another tag" '/if granule.tag != tag and matches > 0/d'
 unproved "(found.granule.tag == tag) == (found.matches > 0)"
 
-change "Dating a free by its renewal" 's/tick: arrival.freed_at/tick: arrival.aged_from/'
+change "Dating a free by its renewal" 's/freed_at: arrival.freed_at/freed_at: arrival.aged_from/'
 unproved "held.has(found.free())"
 
 # These change release's claim along with its code, so that only the ledger can object.
@@ -35,7 +35,7 @@ unproved "@bytes() > @budget"
 
 change "Releasing a tick early" 's/+ @min_age <= now/+ @min_age <= now + 1/
   s/now - oldest.aged_from < @min_age/@min_age > 0 and now - oldest.aged_from < @min_age - 1/'
-unproved "@held[0].tick + @min_age <= @now"
+unproved "@held[0].freed_at + @min_age <= @now"
 
 change "Releasing a renewed granule by the age of its free" 's/@queue\[0\].aged_from +/@queue[0].freed_at +/
   s/now - oldest.aged_from/now - oldest.freed_at/'

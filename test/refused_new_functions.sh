@@ -127,7 +127,7 @@ END
 unproved "Quarantine.set_history_limit, which nobody may use"
 
 add "Remembering a release that never happened" <<'END'
-export fn invent(edit q: Quarantine, free: Free) { q.history.add(Release { free, tick: 0 }) }
+export fn invent(edit q: Quarantine, free: Free) { q.history.add(Release { free, released_at: 0 }) }
 END
 unproved '`invent`'
 

@@ -8,7 +8,7 @@ import ./helpers { FakeTicks, at }
 data Freed {
   granule: Granule,
   site: u64,
-  tick: u64,
+  freed_at: u64,
   serial: Int,
   renewed_at: u64? = none,
   released_at: u64? = none,
@@ -53,7 +53,7 @@ fn Model.renew(edit self, address: u64, now: u64) -> Granule? {
 
 fn Model.release(edit self, now: u64) -> Granule? {
   oldest = try @held.first()
-  is_old_enough = i128(oldest.renewed_at else oldest.tick) + @min_age <= now
+  is_old_enough = i128(oldest.renewed_at else oldest.freed_at) + @min_age <= now
   if @bytes() <= @budget or not is_old_enough { return none }
 
   freed = @held.remove(0)
@@ -85,7 +85,7 @@ fn Model.explain(self, address: u64, tag: u64) -> Explanation? {
     granule: chosen.granule,
     offset: address - chosen.granule.address,
     site: chosen.site,
-    freed_at: chosen.tick,
+    freed_at: chosen.freed_at,
     released_at: chosen.released_at,
     matches: matching.size,
   }
@@ -107,7 +107,7 @@ fn free_in_both(edit real: Quarantine, edit model: Model, granule: Granule, site
     model.held.push(Freed {
       granule,
       site: site else 0,
-      tick: Ticks.count,
+      freed_at: Ticks.count,
       serial: model.free_count,
     })
 

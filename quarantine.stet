@@ -241,28 +241,26 @@ export fn Quarantine.explain(self, address: u64, tag: u64) -> Explanation? uses 
 
     // There's always one. A plain index would keep a guard, and quarantine.h would then warn that
     // this call may stop.
-    if @history.get(i) is some(release) {
+    if @history.get(i) is some(release) and release.free.granule.contains(address) {
       consider(edit best, release.free, release.released_at, address, tag)
     }
   }
 
   // A held granule is always in the queue. As above, `get` is only to avoid a guard.
-  if @lowest_overlap(Granule { address, size: 1, tag }) is some(entry)
+  if @covering(address) is some(entry)
       and @queue.get(place(entry, @first_serial)) is some(arrival) {
-    free = Free { granule: entry.granule, site: entry.site, freed_at: arrival.freed_at }
-    consider(edit best, free, none, address, tag)
+    consider(edit best, free_of(entry, arrival), none, address, tag)
   }
 
   best
 }
 
-// Updates an explanation with a free that's later than any that it has considered.
+// Updates an explanation with a candidate that was freed later than any that it has considered.
 fn consider(edit best: Explanation?, free: Free, released_at: u64?, address: u64, tag: u64) {
+  proved require covers(free.granule, address)
   proved require (best?.matches else 0) <= max_history_limit
 
   granule = free.granule
-  if address < granule.address or address - granule.address >= granule.extent() { return }
-
   matches = (best?.matches else 0) + Int(granule.tag == tag)
   if granule.tag != tag and matches > 0 { return }
 
@@ -439,7 +437,7 @@ export fn Quarantine.renew(edit self, address: u64) -> Granule? uses Ticks {
   claim Ticks.now.calls.size <= 1
   claim terminates
 
-  entry = try @lowest_overlap(Granule { address, size: 1, tag: 0 })
+  entry = try @covering(address)
   index = place(entry, @first_serial)
   now = @read_ticks()
   @queue[index].aged_from = now
@@ -502,8 +500,7 @@ export fn Quarantine.release(edit self) -> Granule? uses Ticks {
     kept.address != oldest.address and oldest.freed_at <= kept.freed_at
   }
 
-  entry = @granules.remove(oldest.address)
-  free = Free { granule: entry.granule, site: entry.site, freed_at: oldest.freed_at }
+  free = free_of(@granules.remove(oldest.address), oldest)
   @total -= free.granule.size
   @history.add(Release { free, released_at: now })
   @ledger.note_release(free.granule)
@@ -524,15 +521,26 @@ fn Quarantine.lowest_overlap(self, granule: Granule) -> Entry? {
   }
 
   (below, next) = @granules.neighbors(granule.address)
-  if below?.granule is some(held) and granule.address - held.address < held.extent() {
-    return below
-  }
-
-  if next?.granule is some(held) and held.address - granule.address < granule.extent() {
-    return next
-  }
-
+  if below?.granule is some(held) and held.contains(granule.address) { return below }
+  if next?.granule is some(held) and granule.contains(held.address) { return next }
   none
+}
+
+// Returns the held granule that covers an address. As above, only the nearest two can.
+fn Quarantine.covering(self, address: u64) -> Entry? {
+  claim if result is some(entry) { @granules.has(entry) and covers(entry.granule, address) }
+  claim every free in @ledger.held {
+    if covers(free.granule, address) { result?.granule == free.granule }
+  }
+
+  (below, next) = @granules.neighbors(address)
+  if below?.granule is some(held) and held.contains(address) { return below }
+  if next?.granule.address == address { next } else { none }
+}
+
+// A held granule's free is stored in two parts, one in the map and one in the queue.
+fn free_of(entry: Entry, arrival: Arrival) -> Free {
+  Free { granule: entry.granule, site: entry.site, freed_at: arrival.freed_at }
 }
 
 // Returns a held granule's index in the queue.
@@ -540,6 +548,9 @@ fn place(entry: Entry, first_serial: u64) -> Int { Int.wrap(entry.serial -% firs
 
 // Returns how many bytes the granule covers.
 fn Granule.extent(self) -> u64 { max(@size, 1) }
+
+// The claims use the ledger's `covers`, which is written apart from this so that it can check it.
+fn Granule.contains(self, byte: u64) -> Bool { byte >= @address and byte - @address < @extent() }
 
 fn Quarantine.read_ticks(edit self) -> u64 {
   // The time comes from the host, and never goes backwards.

@@ -12,7 +12,7 @@ stet prove > report.txt 2>&1 || { cat report.txt && exit 1; }
 change "Ignoring a new budget" '/^  @budget = budget$/d; /@ledger.note_budget(budget)/d'
 unproved "this claim is false"
 
-change "Missing a granule that starts inside the free" '/if next?.granule is some(held)/s/< granule.extent()/== 0/'
+change "Missing a granule that starts inside the free" '/if next?.granule is some(held)/s/granule.contains(held.address)/held.address == granule.address/'
 unproved "this claim is false"
 
 change "Letting a granule run past the last address" '/granule.extent() - 1 >/d

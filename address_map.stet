@@ -39,16 +39,6 @@ pub spec fn AddressMap.has(self, entry: Entry) -> Bool {
   any block in @blocks { block.has(entry) }
 }
 
-pub spec fn AddressMap.count(self) -> Int {
-  opaque
-  @blocks.sum(block => block.size)
-}
-
-pub spec fn AddressMap.bytes(self) -> Int {
-  opaque
-  @blocks.sum(block => block.sum(entry => entry.granule.size))
-}
-
 // Returns the block and the index in it where an entry for this address is, or would be put.
 fn AddressMap.locate(self, address: u64) -> (Int, Int) {
   proved require @blocks.size > 0
@@ -103,7 +93,6 @@ pub fn AddressMap.add(edit self, entry: Entry) {
   }
 
   claim every other: Entry { @has(other) == ((old self).has(other) or other == entry) }
-  claim @count() == (old self).count() + 1 and @bytes() == (old self).bytes() + entry.granule.size
 
   if @blocks.is_empty() {
     @blocks.push([entry])
@@ -124,8 +113,6 @@ pub fn AddressMap.remove(edit self, address: u64) -> Entry {
     @has(other) == ((old self).has(other) and other.granule.address != address)
   }
 
-  claim @count() == (old self).count() - 1 and @bytes() == (old self).bytes() - result.granule.size
-
   (b, i) = @locate(address)
   if @blocks[b].size == 1 { return @blocks.remove(b)[0] }
 
@@ -142,7 +129,6 @@ pub fn AddressMap.remove(edit self, address: u64) -> Entry {
 fn AddressMap.split(edit self, b: Int) {
   proved require 0 <= b < @blocks.size and @blocks[b].size == full_block
   claim every entry: Entry { @has(entry) == (old self).has(entry) }
-  claim @count() == (old self).count() and @bytes() == (old self).bytes()
 
   upper = @blocks[b].split_off(half_block)
   @blocks.insert(b + 1, upper)
@@ -151,7 +137,6 @@ fn AddressMap.split(edit self, b: Int) {
 fn AddressMap.join(edit self, b: Int) {
   proved require 0 <= b < @blocks.size - 1
   claim every entry: Entry { @has(entry) == (old self).has(entry) }
-  claim @count() == (old self).count() and @bytes() == (old self).bytes()
 
   upper = @blocks.remove(b + 1)
   @blocks[b].append(upper)

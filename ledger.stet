@@ -63,7 +63,13 @@ pub unique type Ledger {
 }
   claim @remembered_count <= @history_limit and @remembered_count <= @released.size
   claim @aged_from.size == @held.size
-  // No granule's age counts from before a renewal of one of its bytes.
+  // The line is in the order of the frees' ticks, so the first in it is the oldest.
+  claim every j in 0..@held.size {
+    every i in 0..j { @held[i].freed_at <= @held[j].freed_at }
+  }
+  // No granule's age counts from the future, or from before its free.
+  claim every i, free in @held { free.freed_at <= @aged_from[i] <= @now }
+  // Nor does it count from before a renewal of one of its bytes.
   claim every renewal in @renewals {
     renewal.renewed_at <= @now and every i, free in @held {
       if covers(free.granule, renewal.address) { renewal.renewed_at <= @aged_from[i] }
@@ -137,11 +143,11 @@ pub fn Ledger.note_release(edit self, granule: Granule) {
   // A dangling pointer keeps its protection while there's room for the granule, and while it's
   // young.
   proved require @bytes() > @budget
-  proved require @held[0].freed_at + @min_age <= @now
   proved require @aged_from[0] + @min_age <= @now
 
-  // No byte goes back into use within the minimum age of any time that it was renewed.
-  proved require every renewal in @renewals {
+  // Callers needn't show this, as it follows. It's the harm that the age is there to prevent, said
+  // without `aged_from`: no byte is reused within the minimum age of its free or of any renewal.
+  claim old @held[0].freed_at + @min_age <= @now and every renewal in @renewals {
     if covers(granule, renewal.address) { renewal.renewed_at + @min_age <= @now }
   }
 

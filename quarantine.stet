@@ -83,6 +83,7 @@ type ByteCount = u64 where it <= max_bytes
 data Arrival { address: u64, freed_at: u64, aged_from: u64 }
 
 // The granules that are being held back. Calls on one quarantine mustn't overlap.
+// Its claims say that it matches its ledger, which has the rules about order, age and overlap.
 pub type Quarantine {
   budget: u64,
   min_age: u64,
@@ -110,6 +111,7 @@ pub type Quarantine {
         serial: @first_serial +% u64(i),
       })
   }
+  // The map has nothing else.
   claim every entry: Entry {
     if @granules.has(entry) {
       @ledger.held.get(place(entry, @first_serial)) is some(free)
@@ -118,19 +120,7 @@ pub type Quarantine {
     }
   }
   // The bytes held are the sum of the held granules' sizes.
-  claim @total == @granules.bytes()
   claim @total == @ledger.bytes()
-  // Each held granule is in the queue exactly once, and nothing else is.
-  claim every arrival in @queue { @granules.get(arrival.address) is not none }
-  claim @queue.size == @granules.count()
-  claim every i in 0..@queue.size {
-    every j in i + 1..@queue.size { @queue[i].address != @queue[j].address }
-  }
-  // The queue is in the order of the frees' ticks, and nothing in it is from the future.
-  claim every i in 0..@queue.size {
-    every j in i + 1..@queue.size { @queue[i].freed_at <= @queue[j].freed_at }
-  }
-  claim every arrival in @queue { arrival.freed_at <= arrival.aged_from <= @last_reading }
   // What's remembered is the latest releases, each with its own free, up to the caller's limit.
   claim @history.limit == @ledger.history_limit
   claim @history.releases() == @ledger.remembered()
@@ -156,14 +146,14 @@ export fn Quarantine.new(budget: u64, min_age: u64) -> Quarantine {
 
 // Returns the sum of the held granules' sizes.
 export fn Quarantine.bytes_held(self) -> u64 {
-  claim result == @granules.bytes()
+  claim result == @ledger.bytes()
 
   @total
 }
 
 // Returns how many granules are held.
 export fn Quarantine.count(self) -> Int {
-  claim result == @granules.count()
+  claim result == @ledger.held.size
 
   @queue.size
 }
@@ -493,12 +483,6 @@ export fn Quarantine.release(edit self) -> Granule? uses Ticks {
 
   @queue.pop_front()
   @first_serial = @first_serial +% 1
-
-  // The rest move up by one, so they were all freed no earlier, and have other addresses.
-  prove every i in 0..@queue.size { @queue[i] == (old @queue)[i + 1] }
-  prove every kept in @queue {
-    kept.address != oldest.address and oldest.freed_at <= kept.freed_at
-  }
 
   free = free_of(@granules.remove(oldest.address), oldest)
   @total -= free.granule.size

@@ -35,7 +35,7 @@ unproved "@bytes() > @budget"
 
 change "Releasing a tick early" 's/+ @min_age <= now/+ @min_age <= now + 1/
   s/now - oldest.aged_from < @min_age/@min_age > 0 and now - oldest.aged_from < @min_age - 1/'
-unproved "@held[0].freed_at + @min_age <= @now"
+unproved "@aged_from[0] + @min_age <= @now"
 
 change "Releasing a renewed granule by the age of its free" 's/@queue\[0\].aged_from +/@queue[0].freed_at +/
   s/now - oldest.aged_from/now - oldest.freed_at/'

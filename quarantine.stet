@@ -296,40 +296,16 @@ export fn Quarantine.set_history_limit(edit self, limit: u64) -> Bool {
 }
 
 // Takes in a granule that has just been freed. Call it, or `hold_with_site`, on every free.
-// The free has site 0.
+// It's a double free if the granule shares a byte with a held one, and the rejection has the lowest
+// of those. Otherwise its size is impossible if it runs past the last address, or takes the bytes
+// held past `max_bytes`. Any other free is accepted, with site 0.
 export fn Quarantine.hold(edit self, granule: Granule) fails Rejection uses Ticks {
-  claim if any free in old @ledger.held { share_a_byte(free.granule, granule) } {
-    fails Rejection.double_free(_)
-  } else if old @total + granule.size > max_bytes or granule.address + granule.size > 1 << 64 {
-    fails Rejection.impossible_size
-  } else {
-    succeeds and @find(granule.address) == granule
-  }
+  // A rejection gives the right reason, reads no tick and changes nothing.
+  claim if fails Rejection(reason) { was_rejected(old self, self, granule, reason) }
 
-  // A double free returns the lowest of the held granules that it shares a byte with.
-  claim if fails Rejection.double_free(first) {
-    @ledger.has(first) and share_a_byte(first, granule) and every free in @ledger.held {
-      if share_a_byte(free.granule, granule) { first.address <= free.granule.address }
-    }
-  }
-
-  claim if fails { identical(self, old self) and Ticks.now never called }
-
-  // It goes to the back of the queue, with its site and the time that the host gave.
-  claim if succeeds {
-    last Ticks.now returned now
-      and @last_reading == now
-      and @queue.items()
-        == old @queue.items()
-          + [Arrival { address: granule.address, freed_at: now, aged_from: now }]
-      and @ledger.held == old @ledger.held + [Free { granule, site: 0, freed_at: now }]
-  }
-
-  claim every other: u64 {
-    other == granule.address or @find(other) == (old self).find(other)
-  }
-
-  claim identical(@history, old @history)
+  // An accepted granule goes to the back of the line, with the tick that it read. The other held
+  // granules and the history stay as they were.
+  claim if succeeds { was_accepted(old self, self, granule, 0) }
   claim Ticks.now.calls.size <= 1
   claim terminates
 
@@ -340,43 +316,56 @@ export fn Quarantine.hold(edit self, granule: Granule) fails Rejection uses Tick
 // return address.
 export fn Quarantine.hold_with_site(edit self, granule: Granule, site: u64) fails Rejection
     uses Ticks {
-  // These are the claims of `hold`, so a site makes no difference to anything else.
-  claim if any free in old @ledger.held { share_a_byte(free.granule, granule) } {
-    fails Rejection.double_free(_)
-  } else if old @total + granule.size > max_bytes or granule.address + granule.size > 1 << 64 {
-    fails Rejection.impossible_size
-  } else {
-    succeeds and @find(granule.address) == granule
-  }
-
-  // A double free returns the lowest of the held granules that it shares a byte with.
-  claim if fails Rejection.double_free(first) {
-    @ledger.has(first) and share_a_byte(first, granule) and every free in @ledger.held {
-      if share_a_byte(free.granule, granule) { first.address <= free.granule.address }
-    }
-  }
-
-  claim if fails { identical(self, old self) and Ticks.now never called }
-
-  // It goes to the back of the queue, with its site and the time that the host gave.
-  claim if succeeds {
-    last Ticks.now returned now
-      and @last_reading == now
-      and @queue.items()
-        == old @queue.items()
-          + [Arrival { address: granule.address, freed_at: now, aged_from: now }]
-      and @ledger.held == old @ledger.held + [Free { granule, site, freed_at: now }]
-  }
-
-  claim every other: u64 {
-    other == granule.address or @find(other) == (old self).find(other)
-  }
-
-  claim identical(@history, old @history)
+  // These are the claims of `hold`, so a site makes no difference to anything else. They're on each
+  // export so that they cover the whole call, and so that quarantine.h lists them.
+  claim if fails Rejection(reason) { was_rejected(old self, self, granule, reason) }
+  claim if succeeds { was_accepted(old self, self, granule, site) }
   claim Ticks.now.calls.size <= 1
   claim terminates
 
   @take_in(granule, site)
+}
+
+// The next four say what a free promises, for both of those calls.
+spec fn Quarantine.is_double_free(self, granule: Granule) -> Bool {
+  any free in @ledger.held { share_a_byte(free.granule, granule) }
+}
+
+spec fn Quarantine.is_impossible_size(self, granule: Granule) -> Bool {
+  @total + granule.size > max_bytes or granule.address + granule.size > 1 << 64
+}
+
+spec fn was_rejected(
+  before: Quarantine,
+  after: Quarantine,
+  granule: Granule,
+  reason: Rejection,
+) -> Bool {
+  is_right_reason = match reason {
+    :double_free(first) => before.ledger.has(first)
+      and share_a_byte(first, granule)
+      and every free in before.ledger.held {
+        if share_a_byte(free.granule, granule) { first.address <= free.granule.address }
+      }
+    :impossible_size => before.is_impossible_size(granule) and not before.is_double_free(granule)
+  }
+
+  is_right_reason and identical(after, before) and Ticks.now never called
+}
+
+spec fn was_accepted(before: Quarantine, after: Quarantine, granule: Granule, site: u64) -> Bool {
+  not before.is_double_free(granule)
+    and not before.is_impossible_size(granule)
+    and last Ticks.now returned now
+    and after.last_reading == now
+    and after.ledger.held == before.ledger.held + [Free { granule, site, freed_at: now }]
+    and after.queue.items()
+      == before.queue.items()
+        + [Arrival { address: granule.address, freed_at: now, aged_from: now }]
+    and identical(after.history, before.history)
+    and every address: u64 {
+      after.find(address) == if address == granule.address { granule } else { before.find(address) }
+    }
 }
 
 // `hold` can't just call `hold_with_site`, since package.stet leaves that to C.

@@ -20,7 +20,13 @@ change "Letting a granule run past the last address" '/granule.extent() - 1 >/d
 unproved "granule.address + granule.size <= 1 << 64"
 
 change "Losing a free's site" 's/@take_in(granule, site)/@take_in(granule, site % 1024)/'
-unproved "Free { granule, site, freed_at: now }"
+unproved "was_accepted(old self, self, granule, site)"
+
+change "Giving a site to a free that has none" 's/@take_in(granule, 0)/@take_in(granule, 1)/'
+unproved "was_accepted(old self, self, granule, 0)"
+
+change "Rejecting a size that just fits" 's/granule.size > max_bytes - @total/granule.size >= max_bytes - @total/'
+unproved "was_rejected(old self, self, granule, reason)"
 
 change "Explaining by a later free that has another tag" '/if granule.tag != tag and matches > 0/d'
 unproved "(found.granule.tag == tag) == (found.matches > 0)"

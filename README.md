@@ -1,21 +1,26 @@
 # quarantine
-A library for a C allocator, which holds freed granules back from reuse so that a dangling pointer is
-caught instead of aliasing a new allocation. Granules are released in the order of their frees, and only
-when the bytes held exceed a budget and the first in line has reached a minimum age. A free that covers any
-byte of a held granule is rejected. When a tag check faults, it can say which granule that was, and where and
-when it was freed, and can start that granule's age again.
+This is a library for a C memory allocator. If an allocator reuses freed memory at once, a dangling pointer can
+read or overwrite a new allocation without anyone noticing. A quarantine holds freed memory back for a while, so
+that the allocator can catch such a pointer instead. It also rejects a double free, and can say where and when the
+memory behind a bad pointer was freed.
+
+- A **granule** is a block of memory that the allocator hands out and takes back. The library knows it by its
+  address, its size and its tag, and never touches the memory itself.
+- A **tag** is a number that the allocator gives to a granule and to each pointer to it, and changes when it reuses
+  the granule. A pointer whose tag doesn't match is stale. Checking tags is the allocator's job, and one that has
+  none can pass 0.
+- A **tick** is the unit of a counter that you provide, and that never goes back. It may count time, allocations
+  or anything else.
+
+Freed granules wait in line, in the order of their frees. The first in line is released for reuse only when the
+bytes held exceed a **budget**, and it has been held for a **minimum age** in ticks. The library keeps track of
+the held granules in memory of its own, called its **records**.
 
 ## Using it
-This builds the library, and runs hosts/c/demo.c, a toy tagging allocator whose reports say where and when a
-bad pointer's granule was freed:
+Call `hold` on every free. On every allocation, call `release` until it returns nothing, and put each granule that
+it returns on your free lists. You also have to define the callback that gives the library the tick.
 
-```sh
-stet release quarantine.stet --lib c -o out
-cc -O2 -ftls-model=initial-exec -iquote out hosts/c/demo.c out/quarantine_rt.c out/libquarantine.a -pthread -o out/demo
-out/demo
-```
-
-A program of your own is compiled in the same way. It has to define the tick callback.
+Save this as example.c, in this folder:
 
 ```c
 #include <stdio.h>
@@ -50,6 +55,14 @@ int main(void) {
 }
 ```
 
+These commands build the library, compile the example and run it:
+
+```sh
+stet release quarantine.stet --lib c -o out
+cc -O2 -ftls-model=initial-exec -iquote out example.c out/quarantine_rt.c out/libquarantine.a -pthread -o out/example
+out/example
+```
+
 It prints:
 
 ```text
@@ -57,6 +70,40 @@ double free
 0x1000 may be reused
 ```
 
+### Which sample to copy
+| To write | Copy | What it is |
+|-|-|-|
+| An allocator with tags | hosts/c/demo.c | It's a toy allocator whose reports say where and when a bad pointer's granule was freed. To run it, compile it in place of example.c. |
+| A process's malloc | hosts/c/process_malloc.c | It puts a quarantine in front of glibc's malloc, and shows how to lock, resize and fork. Compile it with `-fPIC -shared` as well, and name the result in `LD_PRELOAD`. |
+| Memory for the library's records | hosts/c/own_memory.c | It takes pages from the system, for an allocator that has no other malloc to fall back on. |
+
+process_malloc.c has two limits:
+- It has no tags, so it doesn't catch a free or a resize of a block that has already been released.
+- **A free into the middle of a block may crash without a report,** whether the block is live or held.
+
+### What your allocator has to do
+- **Pass addresses without tag bits,** to every call. The library would take them for part of the address, and
+  miss a double free.
+- **Catch a free of a pointer that isn't to the start of one of its granules.** The library doesn't know where
+  they lie, and would hold whatever bytes it's given.
+- **Catch a free of a granule that has been released.** It's no longer held, so it would come back
+  from `release` to be reused a second time.
+- **Treat a resize as a free of what it gives up.** Quarantine the old block when one moves or is resized
+  to 0. Report a resize of a held block as you would a rejected free, return a null pointer, and leave the block
+  held. Check that before you call `release`, which might let that very block go.
+- **Lock around every call,** if several threads share a quarantine.
+- **Keep that lock across a `fork`,** and free it in both the parent and the child, as `pthread_atfork` lets you.
+  Otherwise a child hangs if another thread had it. Take it after any lock that a thread may have while it
+  allocates, so register your handlers before any others. The child has its own copy of the quarantine.
+- **Return from the tick callback, and not call the library from it.** The proofs of `hold`, `renew` and
+  `release` assume both, which is why quarantine.h calls them qualified.
+- **Give the library other memory, if the allocator is the process's malloc.** The library keeps its records in
+  memory from malloc, unless you first call `quarantine_use_allocator`. Don't give each block a mapping of its own.
+  Ten million granules take about 80,000 blocks, and by default Linux allows a process 65,530 mappings.
+- **Compile quarantine_rt.c with `-ftls-model=initial-exec`,** as above, if that malloc is a shared object.
+  Otherwise the loader may call malloc from inside `hold` or `release`, which deadlocks on your lock.
+
+## The calls
 | `quarantine_Quarantine_…` | What it does |
 |-|-|
 | `new(budget, min_age, &q)` | Makes an empty quarantine. |
@@ -71,42 +118,15 @@ double free
 | `bytes_held(&q)`, `count(&q)` | Say how much is held. |
 | `remembered_count(&q)` | Says how many released granules are remembered. |
 
+`quarantine_drop_Quarantine(&q)` frees a quarantine's records and its history.
+
+### Rejected frees
 A granule covers `size` bytes from its address upwards. One of size 0 covers the byte at its address, though
 it adds nothing to the bytes held. `hold` rejects two kinds of free, and then reads no tick and changes nothing:
 - **A double free** covers a byte of a held granule, whatever the tags. If it overlaps several, you get the
   one with the lowest address. Granules that only touch don't overlap, and aren't merged.
 - **An impossible size** would run past the last address, 2^64 - 1, or take the bytes held past 2^63 - 1.
   A free that's both is reported as a double free.
-
-The allocator has to:
-- **Pass addresses without tag bits.** The library would take them for part of the address, and miss a
-  double free.
-- **Catch a free of a pointer that isn't to the start of one of its granules.** The library doesn't know where
-  they lie, and would hold whatever bytes it's given.
-- **Catch a free of a granule that has been released.** It's no longer held, so it would come back
-  from `release` to be reused a second time.
-- **Treat a resize as a free of what it gives up.** Quarantine the old block when one moves or is resized
-  to 0. Report a resize of a held block as you would a rejected free, return a null pointer, and leave the block
-  held. Check that before you call `release`, which might let that very block go.
-- **Lock around every call,** if several threads share a quarantine.
-- **Keep that lock across a `fork`,** and free it in both the parent and the child, as `pthread_atfork` lets you.
-  Otherwise a child hangs if another thread had it. Take it after any lock that a thread may have while it
-  allocates, so register your handlers before any others. The child has its own copy of the quarantine.
-- **Return from the tick callback, and not call the library from it.** The proofs of `hold`, `renew` and
-  `release` assume both, which is why quarantine.h calls them qualified.
-- **Give the library other memory, if the allocator is the process's malloc.** The library never touches
-  a granule. It keeps its records in memory from malloc, unless you first call `quarantine_use_allocator`,
-  as hosts/c/own_memory.c does. Don't give each block a mapping of its own. Ten million granules take about
-  80,000 blocks, and by default Linux allows a process 65,530 mappings.
-- **Compile quarantine_rt.c with `-ftls-model=initial-exec`,** as above, if that malloc is a shared object.
-  Otherwise the loader may call malloc from inside `hold` or `release`, which deadlocks on your lock.
-  hosts/c/process_malloc.c is such an allocator.
-
-The library needs no random bytes, so a sandbox may forbid `getentropy`. It only asks the system for memory,
-and to report an abort.
-
-Linking the library loses indirect branch tracking, for the whole program or shared object, and the linker gives
-no warning. That holds even if your C is compiled with `-fcf-protection`.
 
 ### The history
 A quarantine remembers the granules that it released most recently, up to its history limit, which starts
@@ -117,10 +137,9 @@ A remembered granule isn't held. It adds nothing to `count` or `bytes_held`, and
 A free that overlaps it isn't a double free on that account, and doesn't erase it.
 
 ### Explaining a fault
-`explain` takes an address, without tag bits, and the pointer's tag. Its candidates are the held and
-remembered granules that cover the address. If there are none, `is_some` is false. Otherwise it chooses the
-most recently freed candidate that has the tag, or if none has it, the most recently freed of them all.
-Within one tick, the later free is the more recent.
+`explain` takes an address and the pointer's tag. Its candidates are the held and remembered granules that cover
+the address. If there are none, `is_some` is false. Otherwise it chooses the most recently freed candidate that has
+the tag, or if none has it, the most recently freed of them all. Within one tick, the later free is the more recent.
 
 | Field of `value` | What it says |
 |-|-|
@@ -131,30 +150,32 @@ Within one tick, the later free is the more recent.
 
 **Even an answer with 1 match may name the wrong free,** once the right one has been forgotten and its tag reused.
 
-It reads no tick, asks for no memory and changes nothing, so a fault handler may call it. But like any call,
-it mustn't overlap one that changes the quarantine, on another thread or in the code that the signal
-interrupted. It knows nothing of allocations, so it also explains an address that's in use again.
+`explain` knows nothing of allocations, so it also explains an address that's in use again.
 
 ### Renewing a granule
 A fault shows that a dangling pointer is still about. If you carry on after it, `renew` keeps its granule
-from reuse for another minimum age. It takes any byte that the granule covers, without tag bits.
+from reuse for another minimum age. It takes any byte that the granule covers.
 - **If a held granule covers the address,** it reads the tick once, and returns that granule as it was freed.
   The granule's age starts again from that tick. You can renew it any number of times, and the latest counts.
 - **If none does,** `is_some` is false, no tick is read and nothing changes. A remembered granule isn't
   brought back.
 
-Nothing else changes, so `explain` still gives the site and the tick of the free. **The granule also keeps its
-place in line, so those that were freed after it wait for it,** however old they are.
+Nothing else changes, so `explain` still gives the site and the tick of the free. The granule also keeps its place
+in line, which has two costs:
+- **Those that were freed after it wait for it,** however old they are. So a granule that's renewed again and again
+  stops all releases, once it's first in line. The bytes held and the records then grow with every free, whatever
+  the budget, so limit how often you renew one.
+- **A renewal only promises the minimum age.** The granule may be released long before one that was freed at the
+  time of the renewal. With a minimum age of 0, a renewal delays nothing.
 
-It asks for no memory, so a fault handler may call it, if your tick callback is safe to call there. It changes
-the quarantine, so it mustn't overlap any other call on it, on another thread or in the code that the signal
-interrupted.
+### Calling from a fault handler
+Neither `explain` nor `renew` asks for memory, so a fault handler may call them. For `renew`, your tick callback has
+to be safe to call there too. `explain` mustn't overlap a call that changes the quarantine, and `renew` mustn't
+overlap any other call on it. That goes for other threads, and for the code that the signal interrupted.
 
-### Limits
-- **A granule that's renewed again and again stops all releases,** once it's first in line. The bytes held
-  and the records then grow with every free, whatever the budget. So limit how often you renew one.
-- **A tick reading that goes back aborts the process,** and so does a counter that wraps round. One that
-  jumps ahead is believed, and makes granules old sooner.
+## Limits
+- **A tick reading that goes back aborts the process,** with a message that names `Ticks.now`, and so does a counter
+  that wraps round. One that jumps ahead is believed, and makes granules old sooner.
 - **Nothing empties the quarantine early,** even when memory is short. A budget of 0 still keeps young
   granules, and any of size 0 that were freed last.
 - **There's no largest granule,** beyond the last address and the total of 2^63 - 1 bytes. So a corrupt
@@ -162,8 +183,13 @@ interrupted.
   that every earlier granule is released at its minimum age, and a free inside it is a double free.
 - **The records have no limit, and running out of memory for them, or for a higher history limit, aborts the
   process.** The budget counts only the granules' sizes, so those of size 0 never exceed it.
+- **Linking the library loses indirect branch tracking,** for the whole program or shared object, and the linker
+  gives no warning. That holds even if your C is compiled with `-fcf-protection`.
 
-### Memory and time
+The library needs no random bytes, so a sandbox may forbid `getentropy`. It only asks the system for memory,
+and to report an abort.
+
+## Memory and time
 The records take up to 240 bytes for each granule at the peak, so set aside that much, and more for your
 allocator's rounding and gaps. The first granule counts as two. The budget doesn't include the records.
 `release` gives some of their memory back, and never asks for more.
@@ -203,7 +229,6 @@ is a call of `hold` or `hold_with_site`.
   accepted free comes back at most once, as it was freed. Only `renew` starts its age again.
 - `renew` returns a granule exactly when a held one covers the address. It returns that one, and starts its
   age again from the tick that it read. Otherwise it reads no tick and changes nothing.
-- A renewed granule is never released until the minimum age has passed since its latest renewal.
 - A renewal never changes another granule's age, which granules are held or remembered, or what any
   explanation says.
 - No byte belongs to two held granules. A free is called a double free exactly when it shares a byte with
@@ -243,37 +268,25 @@ each method, but its C header doesn't show the verdict.
   quarantine is added.
 - They're about the Stet source. The compiler, the C that it generates and Stet's standard library are
   trusted, and so is your counter.
-- They don't limit how long a granule waits. Renewing it, or any held granule that was freed before it, can
-  put its release off for good.
-- They only promise a renewed granule the minimum age. It keeps its place in line, so it may be released long
-  before one that was freed at the time of the renewal. With a minimum age of 0, a renewal delays nothing.
+- They don't limit how long a granule waits.
 
 ## What's checked at run time
-Each tick reading is checked against that quarantine's last one. A lower one aborts the process, with a
-message that names `Ticks.now`.
+No proof can say that your counter never goes back. So each reading is checked against that quarantine's last one.
 
 ## What's only tested
-The C programs in test/c/ test the built library with bursts of two million frees, a million at scattered
-addresses, budget changes, double frees, ticks that go backwards and threads that share a lock, all with
-`getentropy` failing. They also test that it leaves malloc alone when it's given other memory, that `release`
-needs no memory, and that its records fit in the memory given above, and don't leak or grow under a steady
-load.
+- **The library as C sees it.** It's tested with bursts of millions of frees, budget changes, double frees, ticks
+  that go backwards, threads that share a lock, and calls from real fault handlers.
+- **Its memory.** The records and the history fit in the sizes given above, and don't leak or grow under a steady
+  load. A release, a renewal and a lowering of the history limit all work with no memory left. The compiler also
+  checks that the history's own code for a release or a lower limit never allocates.
+- **Its speed.** Frees, releases, renewals and explanations stay quick with a million granules held, and with the
+  largest history. The tests' limits are much looser than the times above.
+- **What it asks of the system.** It works where `getentropy` fails, and leaves malloc alone once it has other
+  memory. It imports nothing else that may allocate, or that a sandbox may forbid.
+- **The samples.** Nothing is proved about them, since they're in C. Each is tested with examples and with random
+  calls. Those include bad pointers for demo.c, resizes and forks beside busy threads for process_malloc.c, and ten
+  million granules in fewer than 1,000 mappings for own_memory.c.
 
-Nothing is proved about the sample allocators, which are in C. Each is tested with examples and with random calls:
-- demo.c, with uses and frees through good and bad pointers, in and outside its arena.
-- process_malloc.c, with frees and resizes of live and held blocks, and with forks beside busy threads. It has no
-  tags, so it doesn't catch a free or a resize of a block that has already been released.
-- own_memory.c, with blocks of many sizes on several threads, and with ten million granules in fewer than 1,000
-  mappings.
-
-The history's memory is tested too: that it's within the size given above, that `release` needs no more when it
-fills or wraps around, and that lowering the limit needs none. The compiler also checks that the history's own
-code for those last two never allocates. The speed of a free, a release and an explanation with the largest
-history is only tested.
-That a renewal is quick and asks for no memory is only tested, by a million at scattered addresses with no
-memory left. Tests call `explain` and `renew` from real fault handlers.
-
-test/release.sh runs the commands and the example above, and checks that quarantine.h lists every claim as
-proved, but for the one above. It also checks that the library
-imports nothing else that may allocate, or that a sandbox may forbid. test/refused_new_functions.sh and
-test/refused_changed_functions.sh make edits that break the rules, and check that each is refused.
+The tests read the example, its commands and the memory figures from this page. They also check that quarantine.h
+lists each claim as proved, but for the `every method` one, and that edits which break a rule are refused. To run
+the proofs and the tests, use `stet prove` and `stet test --scripts`.

@@ -6,11 +6,12 @@ readme_block() {
   sed -n "/^\`\`\`$1\$/,/^\`\`\`\$/p" README.md | grep -v '^```'
 }
 
-# Runs README.md's commands, which make a release and then run the demo.
+# Runs README.md's commands, which make a release and then compile and run its example.
 run_readme_commands() {
   rm -rf $out
   mkdir -p $out
-  readme_block sh | sed -E "s#(^| )out#\\1$out#g" > $out/commands.sh
+  readme_block c > $out/example.c
+  readme_block sh | sed -E "s#(^| )out#\\1$out#g; s# example.c# $out/example.c#" > $out/commands.sh
   sh -e $out/commands.sh > $out/commands.txt
 }
 
@@ -19,5 +20,5 @@ compile() {
   file=$1 name=$2
   shift 2
   command=$(grep '^cc ' $out/commands.sh)
-  echo "$command" | sed "s#hosts/c/demo.c#-Wall -Wextra -Werror $* $file#; s#/demo\$#/$name#" | sh -e
+  echo "$command" | sed "s#$out/example.c#-Wall -Wextra -Werror $* $file#; s#/example\$#/$name#" | sh -e
 }

@@ -1,18 +1,18 @@
 #!/bin/sh
 set -eu
-# Tests what a C user gets by following README.md: its examples, and a release's imports and header. It runs in
+# Tests what a C user gets by following README.md: its example, and a release's imports and header. It runs in
 # the package's folder.
 
 out=dist/release
 . test/readme.inc
 
-# ---- README.md's examples ----
+# ---- README.md's example ----
 
 run_readme_commands
-tail -n "$(wc -l < test/c/demo.expected)" $out/commands.txt | diff test/c/demo.expected -
-
-readme_block c > $out/example.c
 readme_block text > $out/example.expected
+tail -n "$(wc -l < $out/example.expected)" $out/commands.txt | diff $out/example.expected -
+
+# It has no warnings either, and prints nothing else.
 compile $out/example.c example
 $out/example > $out/example.txt
 diff $out/example.expected $out/example.txt
